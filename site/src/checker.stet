@@ -1,0 +1,80 @@
+// Decides whether words make a sentence, and if they don't, where they went wrong.
+import ./dictionary { words_of }
+import ./grammar { Part, Way, can_be_completed, fewest_words, fits, is_sentence, ways }
+
+// A reading gives the way in which each part is said, in the order that the parts begin.
+pub type Reading = List<Way>
+
+pub type Verdict = accepted(Reading) | rejected(at: Size)
+
+// Judges the words of a full sponge.
+pub fn judge(words: [Text]) -> Verdict {
+  require words.size > 0
+
+  // Whatever fits the grammar is accepted, and nothing else is.
+  claim (result is :accepted(_)) == is_sentence(words)
+
+  // After the marked word, no way of filling the sponge gave a sentence. After each earlier word,
+  // some way did.
+  claim if result is :rejected(at) {
+    at < words.size
+      and not can_be_completed(words[..at + 1], words.size - at - 1)
+      and (every count in 1..=at { can_be_completed(words[..count], words.size - count) })
+  }
+
+  if search([:sentence], words, 0) is some(found) { return :accepted(found.reading) }
+  for at in 0..words.size - 1 {
+    if not can_complete(words[..at + 1], words.size - at - 1) { return :rejected(at) }
+  }
+
+  :rejected(words.size - 1)
+}
+
+pub fn can_complete(words: [Text], room: Size) -> Bool {
+  claim result == can_be_completed(words, room)
+
+  search([:sentence], words, room) is not none
+}
+
+data Found { reading: Reading = [], ending: List<Text> = [] }
+
+// Looks for a way to say `parts` that begins with `words` and goes on for exactly `room` more.
+fn search(parts: [Part], words: [Text], room: Size) -> Found? {
+  claim match result {
+    some(found) => found.ending.size == room and fits(parts, words + found.ending)
+    none => every ending: List<Text> { ending.size != room or not fits(parts, words + ending) }
+  }
+
+  if parts.is_empty() {
+    return if words.is_empty() and room == 0 { Found {} } else { none }
+  }
+
+  rest = parts[1..]
+  if parts[0] is :word(kind) {
+    if words.size > 0 {
+      return if words_of(kind).has(words[0]) { search(rest, words[1..], room) } else { none }
+    }
+
+    if room == 0 { return none }
+    var found = try search(rest, words, room - 1)
+    found.ending.insert(0, words_of(kind)[0])
+    return found
+  }
+
+  // Without this shortcut, filling a long gap would try every phrase that is too long for it.
+  if parts.sum(fewest_words) > words.size + room {
+    prove every ending: List<Text> { ending.size != room or not fits(parts, words + ending) } by {
+      grammar.needs_its_fewest_words(parts, words + ending)
+    }
+
+    return none
+  }
+
+  for way in ways(parts[0]) {
+    var found = search(way + rest, words, room) else continue
+    found.reading.insert(0, way)
+    return found
+  }
+
+  none
+}
