@@ -38,7 +38,7 @@ pub type Kind =
 // No kind is empty, so a gap in a sentence can always be filled with a real word.
 pub type Words = List<Text> where it.size > 0
 
-fn listed(text: Str) -> Words { text.words().list().map(word => Text(word)) }
+pub fn listed(text: Str) -> Words { text.words().list().map(word => Text(word)) }
 
 const names = listed("Gran Mum Dad Zoe Pip Nigel Doris Elvis Santa nobody somebody everyone")
 
@@ -67,6 +67,7 @@ const adjectives = listed("""
   magnificent rusty sturdy waterproof cheap
   tragic cursed boring haunted dramatic
   tiny wobbly stinky gigantic purple
+    married buttered buried polished toasted pickled whisked boiled melted trusted
   """)
 
 // Each verb is written as in "they eat, she eats, we ate".
@@ -82,13 +83,14 @@ const verbs_with_object = """
   butter butters buttered, haunt haunts haunted, trust trusts trusted, bury buries buried,
   insult insults insulted, adore adores adored, polish polishes polished, blame blames blamed,
   toast toasts toasted, pickle pickles pickled, whisk whisks whisked, bribe bribes bribed,
-  fix fixes fixed, sue sues sued, adopt adopts adopted, betray betrays betrayed
+  fix fixes fixed, sue sues sued, adopt adopts adopted, betray betrays betrayed,
+  understand understands understood, know knows knew, forget forgets forgot,
+  believe believes believed, hear hears heard, like likes liked
   """
 
 const verbs_either_way = """
   eat eats ate, boil boils boiled, hide hides hid, juggle juggles juggled, bite bites bit,
-  melt melts melted, knit knits knitted, understand understands understood,
-  know knows knew, forget forgets forgot, believe believes believed, hear hears heard
+  melt melts melted, knit knits knitted, smell smells smelled
   """
 
 const verbs_of_report = """
@@ -120,7 +122,7 @@ fn conjugate(verbs: Str) -> Forms {
   Forms { singular, plural: bare + past, first_person: bare + past, bare }
 }
 
-const intransitives = conjugate("{verbs_without_object}, {verbs_either_way}")
+const intransitives = conjugate("{verbs_without_object}, {verbs_either_way}, {verbs_of_report}")
 const transitives = conjugate("{verbs_with_object}, {verbs_either_way}")
 const reporting_verbs = conjugate(verbs_of_report)
 const seeming_verbs = conjugate(verbs_of_seeming)
