@@ -7,20 +7,20 @@ pub type Reading = List<Way>
 
 pub type Verdict = accepted(Reading) | rejected(at: Size)
 
+// After this word, no way of filling the sponge gave a sentence. After each earlier word, some did.
+pub spec fn is_first_dead_end(words: [Text], at: Size) -> Bool {
+  at < words.size
+    and not can_be_completed(words[..at + 1], words.size - at - 1)
+    and (every count in 1..=at { can_be_completed(words[..count], words.size - count) })
+}
+
 // Judges the words of a full sponge.
 pub fn judge(words: [Text]) -> Verdict {
   require words.size > 0
 
   // Whatever fits the grammar is accepted, and nothing else is.
   claim (result is :accepted(_)) == is_sentence(words)
-
-  // After the marked word, no way of filling the sponge gave a sentence. After each earlier word,
-  // some way did.
-  claim if result is :rejected(at) {
-    at < words.size
-      and not can_be_completed(words[..at + 1], words.size - at - 1)
-      and (every count in 1..=at { can_be_completed(words[..count], words.size - count) })
-  }
+  claim if result is :rejected(at) { is_first_dead_end(words, at) }
 
   if search([:sentence], words, 0) is some(found) { return :accepted(found.reading) }
   for at in 0..words.size - 1 {

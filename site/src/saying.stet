@@ -1,0 +1,53 @@
+// What comes out when the sponge is wrung: its words, and what the grammar made of them.
+import ./checker
+import ./family { Word, texts }
+import ./grammar { is_sentence }
+import ./outline { Outline }
+import ./score { Score }
+
+// No word commits a sentence to nearly this many more.
+const plenty_of_room = 8
+
+pub type Trouble = wrong_word | out_of_room
+
+pub type Outcome = sense(outline: Outline, score: Score) | muddle(at: Size, trouble: Trouble)
+
+pub type Saying { pub readonly words: List<Word>, pub readonly outcome: Outcome }
+
+pub fn Saying.new(words: [Word], topic: Str) -> Saying {
+  require words.size > 0
+  claim result.words == words
+  claim (result.outcome is :sense(_, _)) == is_sentence(texts(words))
+  claim if result.outcome is :muddle(at, _) { checker.is_first_dead_end(texts(words), at) }
+
+  outcome: Outcome = match checker.judge(texts(words)) {
+    :accepted(reading) => {
+      shape = Outline(reading)
+      :sense(shape, Score(words, shape.clauses, topic))
+    }
+    :rejected(at) => :muddle(at, trouble_at(texts(words), at))
+  }
+
+  Saying { words, outcome }
+}
+
+// The trouble was room, if a larger sponge could have gone on from that word.
+fn trouble_at(words: [Text], at: Size) -> Trouble {
+  room = words.size - at - 1
+  if checker.can_complete(words[..at + 1], room + plenty_of_room) {
+    :out_of_room
+  } else {
+    :wrong_word
+  }
+}
+
+pub fn Saying.points(self) -> Int {
+  if @outcome is :sense(_, earned) { earned.total() } else { 0 }
+}
+
+pub fn Saying.text(self) -> Text {
+  match @outcome {
+    :sense(shape, _) => shape.punctuate(texts(@words))
+    :muddle(_, _) => texts(@words).join(" ") + "…"
+  }
+}

@@ -1,0 +1,25 @@
+import ./helpers { said_by }
+
+test "parroting one person earns ten a word" {
+  expect Saying(said_by(:gran, "the vicar ate my teeth"), "cat").points() == 50
+}
+
+test "each speaker multiplies the points, and counts once" {
+  words = said_by(:gran, "the vicar") + said_by(:pip, "ate") + said_by(:gran, "my teeth")
+  expect Saying(words, "cat").points() == 100
+  expect Saying(words, "vicar").points() == 180
+  expect Saying(words, "cat").text() == "The vicar ate my teeth."
+}
+
+test "a deeper clause earns more than one alongside" {
+  expect Saying(said_by(:zoe, "geese who yodel bit nuns who knit"), "cat").points() == 130
+  expect Saying(said_by(:zoe, "geese who bit nuns who knit yodel"), "cat").points() == 160
+}
+
+test "a muddle earns nothing, and says whether room was the trouble" {
+  clumsy = Saying(said_by(:dad, "the geese sneezes again"), "cat")
+  expect clumsy.outcome == :muddle(2, :wrong_word) and clumsy.points() == 0
+  expect clumsy.text() == "the geese sneezes again…"
+  expect Saying(said_by(:dad, "Gran wept because Dad"), "cat").outcome == :muddle(2, :out_of_room)
+  expect Saying(said_by(:dad, "Gran bit the"), "cat").outcome == :muddle(2, :out_of_room)
+}

@@ -1,0 +1,46 @@
+// What an accepted sentence earns.
+import ./family { Speaker, Word }
+import ./outline { Clause }
+
+pub const points_per_word = 10
+pub const points_per_depth = 30
+pub const points_for_topic = 40
+
+pub data Score {
+  words: Size,
+  // The depths of all the nested clauses, added up.
+  nesting: Size,
+  is_on_topic: Bool,
+  speakers: Size,
+}
+
+pub fn Score.new(words: [Word], clauses: [Clause], topic: Str) -> Score {
+  Score {
+    words: words.size,
+    nesting: clauses.sum(clause => clause.depth),
+    is_on_topic: words.any(word => word.text == topic),
+    speakers: speakers_of(words).size,
+  }
+}
+
+pub fn speakers_of(words: [Word]) -> List<Speaker> {
+  Speaker.all.filter(speaker => words.any(word => word.speaker == speaker))
+}
+
+pub fn Score.word_points(self) -> Int { points_per_word * @words }
+
+pub fn Score.nesting_points(self) -> Int { points_per_depth * @nesting }
+
+pub fn Score.topic_points(self) -> Int {
+  if @is_on_topic { points_for_topic } else { 0 }
+}
+
+pub fn Score.total(self) -> Int {
+  (@word_points() + @nesting_points() + @topic_points()) * @speakers
+}
+
+pub proof fn speakers_and_nesting_earn_more(score: Score, more: Size) {
+  require score.words > 0 and score.speakers > 0
+  claim if more > score.speakers { Score { ..score, speakers: more }.total() > score.total() }
+  claim if more > score.nesting { Score { ..score, nesting: more }.total() > score.total() }
+}
