@@ -1,0 +1,58 @@
+// The state of the game that's being played.
+import ./day { Day }
+
+const units_per_second = 140.0
+
+// Several keys and fingers can hold the button at once, and it's down until they've all let go.
+pub type Grip = keyboard(Text) | pointer(Int)
+
+pub var today = new_day()
+var grips: List<Grip> = []
+
+// The talk moves in whole units, and this is the part of one that's left over.
+pub var spare_distance = 0.0
+
+pub live is_holding = not @grips.is_empty()
+pub live sponge = @today.round.sponge
+pub live saying = @today.saying()
+
+fn new_day() -> Day { Day(u32(Random.below(1 << 32))) }
+
+pub fn hold(grip: Grip) {
+  if @saying is not none or @grips.has(grip) { return }
+  @grips.push(grip)
+
+  // A tap can be over before the next frame, and it still takes the word that's passing.
+  advance(0)
+}
+
+pub fn release(grip: Grip) { @grips.retain(other => other != grip) }
+
+fn advance(distance: Size) {
+  @today.advance(distance, @is_holding)
+  if @saying is not none { @grips = [] }
+}
+
+task drift {
+  run while @saying is none
+
+  var last_frame = await Window.next_frame()
+  loop {
+    now = await Window.next_frame()
+
+    // After a stall, the talk goes on from where it was, so that no word passes unseen.
+    seconds = min(now - last_frame, 100.0) / 1000.0
+    last_frame = now
+    distance = @spare_distance + units_per_second * seconds
+    @spare_distance = distance - distance.floor()
+    advance(distance.floor().to_int() else 0)
+  }
+}
+
+// A key that's let go in another window is never reported.
+task let_go_on_leaving {
+  loop {
+    await Window.wait_for(["blur"])
+    @grips = []
+  }
+}

@@ -1,0 +1,59 @@
+// The panel under the picture while the sponge listens: what it holds, and the button.
+import ./family { Word }
+import ./game
+import ./score
+
+pub view Listening() {
+  <section class="panel listening" aria-label="In the sponge">
+    <p>
+      "Splice a sentence of exactly "
+      <strong>"{game.sponge.capacity} words"</strong>
+      ". Mix speakers and nest clauses to earn more, and work in "
+      <mark>{game.today.round.topic}</mark>
+      " for +{score.points_for_topic}."
+    </p>
+    <ol class="words" aria-label="Absorbed words" aria-live="polite">
+      for at in 0..game.sponge.capacity {
+        <li>
+          if at < game.sponge.words.size {
+            <SplicedWord words={game.sponge.words} at={at}/>
+          } else {
+            <span class="blank"></span>
+          }
+        </li>
+      }
+    </ol>
+    <footer>
+      <p>"Words are soaked up as they touch the dotted line."</p>
+      <SoakButton/>
+    </footer>
+  </section>
+}
+
+// A word is labeled with its speaker wherever the speaker changes.
+pub view SplicedWord(words: [Word], at: Int) {
+  word = words.get(at) else return
+
+  if words.get(at - 1)?.speaker != word.speaker {
+    <small class="who by-{word.speaker.name}">{word.speaker.title}</small>
+  }
+  <span class="word by-{word.speaker.name}">{word.text}</span>
+}
+
+// The page as a whole hears Space, and hears each key and pointer let go. Listening for moves makes
+// the button follow a pointer that leaves the page.
+view SoakButton() {
+  <button
+    id="soak"
+    class="soak"
+    autofocus
+    aria-pressed={game.is_holding}
+    on.pointerdown={if event.button == 0 { game.hold(:pointer(event.id)) }}
+    on.pointermove={}
+    on.keydown.enter.prevent={if not event.repeat { game.hold(:keyboard(event.key)) }}
+    on.contextmenu.prevent={}
+  >
+    "Hold to soak"
+    <kbd class="wide-only" aria-hidden="true">"Space"</kbd>
+  </button>
+}

@@ -1,0 +1,46 @@
+// The floating words. The origin is the point where they pass over the sponge.
+import ./air { Bubble }
+import ./game
+
+pub view Stream() {
+  live position = F64(game.today.round.air.position) + game.spare_distance
+  live passing = game.today.round.air.passing()?.start
+
+  <path
+    class="funnel"
+    class.open={game.is_holding}
+    d="M-62-44Q0-70 62-44Q14 90 24 220H-24Q-14 90-62-44"
+  />
+  <path class="earshot" d="M0-66V220"/>
+  for bubble in game.today.round.air.bubbles {
+    x = F64(bubble.start) - @position
+    <g class="by-{bubble.word.speaker.name}">
+      <g transform="translate({x.to_fixed(1)} {bob(x).to_fixed(1)})">
+        if bubble.begins_remark {
+          <text class="name-tag" x="10" y="-35">{bubble.word.speaker.title}</text>
+        }
+        if bubble.soaked_at is none {
+          <WordBubble bubble={bubble} is_passing={@passing == bubble.start}/>
+        } else {
+          <rect class="gap-left" y="-25" width={bubble.end - bubble.start} height="50" rx="22"/>
+        }
+      </g>
+      if bubble.soaked_at is some(soaked_at) {
+        <g class="sinking">
+          <g transform="translate({bubble.start - soaked_at} 0)"><WordBubble bubble={bubble}/></g>
+        </g>
+      }
+    </g>
+  }
+}
+
+fn bob(x: F64) -> F64 { 11.0 * (x / 105.0).sin() }
+
+view WordBubble(bubble: Bubble, is_passing: Bool = false) {
+  width = bubble.end - bubble.start
+
+  <g class="bubble" class.passing={is_passing}>
+    <rect y="-25" width={width} height="50" rx="22"/>
+    <text x={width / 2} y="8">{bubble.word.text}</text>
+  </g>
+}

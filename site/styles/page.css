@@ -1,0 +1,56 @@
+:root {
+  --font-sans: ui-rounded, "Trebuchet MS", Arial, sans-serif;
+  --font-heading: Georgia, "Times New Roman", serif;
+  --radius: 10px;
+  --ink: #33272a;
+  --faint-ink: #6b5d5a;
+  --paper: #fffdf6;
+  --sponge: #ffd54a;
+  --water: #4db3e0;
+  --wrong: #c4271d;
+}
+
+.by-gran { --voice: #7a45a8; --pale-voice: #ecdcfa }
+.by-mum { --voice: #b8325a; --pale-voice: #ffdbe4 }
+.by-dad { --voice: #2c7040; --pale-voice: #d5f0d2 }
+.by-zoe { --voice: #2a5aa8; --pale-voice: #d6e6ff }
+.by-pip { --voice: #a9520a; --pale-voice: #ffe2bd }
+
+body { background: #f6ecd8 }
+
+.game {
+  /* The width follows the window's height too, which keeps the button in view under the picture. */
+  max-width: clamp(62rem, 168vh, 100rem);
+  margin: 0 auto;
+  padding: 0.75rem 1.25rem 1.25rem;
+  color: var(--ink);
+}
+
+.game > header {
+  display: flex;
+  flex-wrap: wrap;
+  gap: 0.4rem 1rem;
+  align-items: center;
+  justify-content: space-between;
+  margin-bottom: 0.75rem;
+}
+
+h1 { margin: 0; font-size: clamp(1.45rem, 3vw, 2rem); font-style: italic; font-weight: 700 }
+
+.play {
+  display: flex;
+  flex-direction: column;
+  overflow: clip;
+  min-width: 0;
+  border: 3px solid var(--ink);
+  border-radius: 20px;
+  background: var(--paper);
+}
+
+@media (max-width: 640px) {
+  .game { padding: 0.5rem }
+}
+
+@media (prefers-reduced-motion: reduce) {
+  .game * { animation: none !important; transition: none !important }
+}

@@ -1,0 +1,65 @@
+.panel {
+  display: flex;
+  flex: 1;
+  flex-direction: column;
+  gap: 0.6rem;
+  justify-content: space-between;
+  min-height: 13rem;
+  padding: 0.8rem 1.25rem 1.1rem;
+  outline: none;
+}
+
+.panel p, .panel h2 { margin: 0 }
+.panel h2 { font-size: 1.3rem; font-weight: 700 }
+.panel footer { display: flex; gap: 0.75rem 1.25rem; align-items: center; justify-content: space-between }
+.panel footer button { flex: none }
+
+.words { display: flex; flex-wrap: wrap; margin: 0 -3px; padding: 0; list-style: none }
+.words li { position: relative; display: flex; flex-direction: column; margin: 0; padding-top: 1.15rem }
+.words .who { position: absolute; top: 0.1rem; left: 0.5rem; color: var(--voice); font-size: 0.72rem; font-weight: 700 }
+
+.words .word, .words .blank {
+  min-width: 2.6rem;
+  height: 2.2rem;
+  margin: 0 3px;
+  padding: 0 0.6rem;
+  border: 2px solid var(--voice);
+  border-radius: 0.8rem;
+  background: var(--pale-voice);
+  font-size: 1.05rem;
+  font-weight: 700;
+  line-height: 1.9rem;
+  text-align: center;
+}
+
+.words .word { animation: plop 0.3s backwards }
+.words .blank { border: 2px dashed #c4b69c }
+
+@keyframes plop {
+  from { opacity: 0; transform: translateY(-1rem) scale(0.6) }
+}
+
+.soak {
+  min-width: 14rem;
+  height: 3.6rem;
+  border: 3px solid var(--ink);
+  border-radius: 1rem;
+  background: var(--sponge);
+  box-shadow: 0 5px 0 var(--ink);
+  color: var(--ink);
+  font-size: 1.2rem;
+  font-weight: 700;
+  touch-action: none;
+  user-select: none;
+  -webkit-touch-callout: none;
+}
+
+.soak[aria-pressed="true"] { background: #a8e0f7; box-shadow: 0 1px 0 var(--ink); translate: 0 4px }
+
+@media (max-width: 640px) {
+  .panel { padding: 0.8rem }
+  .panel footer { flex-direction: column; align-items: stretch }
+
+  /* The button comes first, so that it stays under the thumb as the words wrap. */
+  .panel.listening, .panel.listening footer { flex-direction: column-reverse }
+}
