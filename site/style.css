@@ -1,6 +1,7 @@
 @import "stet/look";
 @import "./styles/page.css";
 @import "./styles/stage.css";
+@import "./styles/kitchen.css";
 @import "./styles/sponge.css";
 @import "./styles/panel.css";
 

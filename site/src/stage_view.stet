@@ -1,14 +1,19 @@
 // The picture at the top of the page.
+import ./family_view { Family }
+import ./game
+import ./kitchen_view { Kitchen }
 import ./sponge_view { SpongeFigure }
 import ./stream_view { Stream }
 
 pub view Stage() {
-  <div class="stage">
+  <div class="stage at-{game.today.meal.name}">
     <svg
       viewBox="0 20 1200 500"
       role="img"
       aria-label="A sponge by the sink, listening to the family"
     >
+      <Kitchen meal={game.today.meal}/>
+      <Family/>
       <g transform="translate(330 106)"><Stream/></g>
       <g transform="translate(330 446)"><SpongeFigure/></g>
     </svg>

@@ -1,6 +1,7 @@
 :root {
   --font-sans: ui-rounded, "Trebuchet MS", Arial, sans-serif;
   --font-heading: Georgia, "Times New Roman", serif;
+  --font-size: 1rem;
   --radius: 10px;
   --ink: #33272a;
   --faint-ink: #6b5d5a;
@@ -23,6 +24,7 @@ body { background: #f6ecd8 }
   max-width: clamp(62rem, 168vh, 100rem);
   margin: 0 auto;
   padding: 0.75rem 1.25rem 1.25rem;
+  background: none;
   color: var(--ink);
 }
 
