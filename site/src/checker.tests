@@ -16,7 +16,7 @@ test "a sentence is accepted, however silly" {
     "never trust a crumpet that yodels",
     "please don't butter the moon again",
     "why does the void smell like soup",
-    "who pickled your slippers",
+    "who pickled the slippers that I just ate",
     "if Gran sneezes the shed will explode but Dad won't weep",
     "Mum says that Dad thinks I ate the homework",
     "the goose that the vicar that Gran tickled bit fainted",

@@ -12,6 +12,7 @@ pub type Part =
   | dependent_clause
   | reported_clause
   | relative_clause(Form)
+  | stranded_verb(Form)
   | subject(Form)
   | object
   | thing
@@ -69,13 +70,20 @@ pub fn ways(part: Part) -> List<Way> {
     :reported_clause => [[:word(:that), :clause], [:clause]]  // (Mum says) that Dad snores
     :relative_clause(form) => [
       [:word(:relative_pronoun), :predicate(form)],  // (the goose) who bit Dad
-      [:word(:relative_pronoun), :subject(:singular), :word(:transitive(:singular)), :trimmings],
-      [:word(:relative_pronoun), :subject(:plural), :word(:transitive(:plural)), :trimmings],
-      [:word(:relative_pronoun), :subject(:first_person), :word(:transitive(:plural)), :trimmings],
-      [:word(:name), :word(:transitive(:singular))],  // (the goose) Dad bit
-      [:word(:singular_pronoun), :word(:transitive(:singular))],
-      [:word(:plural_pronoun), :word(:transitive(:plural))],
-      [:word(:first_person_pronoun), :word(:transitive(:plural))],
+      [:word(:relative_pronoun), :subject(:singular), :stranded_verb(:singular), :trimmings],
+      [:word(:relative_pronoun), :subject(:plural), :stranded_verb(:plural), :trimmings],
+      [:word(:relative_pronoun), :subject(:first_person), :stranded_verb(:plural), :trimmings],
+      [:word(:name), :stranded_verb(:singular)],  // (the goose) Dad bit
+      [:word(:singular_pronoun), :stranded_verb(:singular)],
+      [:word(:plural_pronoun), :stranded_verb(:plural)],
+      [:word(:first_person_pronoun), :stranded_verb(:plural)],
+    ]
+
+    // This verb's object came before its clause, as in "the trifle that I just ate".
+    :stranded_verb(form) => [
+      [:word(:transitive(form))],
+      [:word(:early_adverb), :stranded_verb(form)],
+      [:word(:auxiliary(form)), :word(:transitive(:bare))],
     ]
 
     :subject(:singular) => [[:one_thing], [:word(:singular_pronoun)]]

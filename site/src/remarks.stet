@@ -19,6 +19,10 @@ const shared_patterns = """
   """
 
 const gran_patterns = """
+  that <adjective> <noun> <poked> me <where> the <topic>
+  we <poked> our <nouns> with <stuff> and nobody <acted>
+  the <noun> <said> that Elvis <poked> his <nouns>
+  every <noun> who <pokes> <stuff> <acts>
   I once <poked> a <adjective> <noun> who <acted>
   never <poke> a <noun> that <acts>
   well Doris <says> her <nouns> are rather <adjective>
@@ -26,6 +30,10 @@ const gran_patterns = """
   """
 
 const mum_patterns = """
+  who <poked> the <nouns> that I just <poked>
+  your <noun> <pokes> Dad when he <acts>
+  we don't <poke> <nouns> <where> the <topic>
+  I hope that <adjective> <noun> won't <act> today
   please don't <poke> the <noun> while it <acts>
   why is the <topic> <where> the <stuff>
   nobody <acts> until somebody <pokes> those <nouns>
@@ -33,6 +41,10 @@ const mum_patterns = """
   """
 
 const dad_patterns = """
+  this <noun> <pokes> <nouns> while you <act>
+  I reckon the <topic> <acts> because it <pokes> Gran
+  let's <poke> another <adjective> <noun>
+  those <nouns> <poked> the <noun> that <acts>
   I can <poke> that <topic> with my <noun>
   a <adjective> <noun> never <acts> unless it <acts> loudly
   apparently Nigel <poked> eleven <nouns> which <act>
@@ -40,6 +52,10 @@ const dad_patterns = """
   """
 
 const zoe_patterns = """
+  why must Dad <poke> my <nouns>
+  the <noun> <says> that <stuff> is <adjective>
+  my <nouns> <acted> because Pip <poked> the <topic>
+  I can't believe the <noun> <poked> Mum
   honestly this <topic> is so <adjective>
   nobody understands my <adjective> <noun>
   I will literally <act> if that <noun> <pokes> me
@@ -47,6 +63,10 @@ const zoe_patterns = """
   """
 
 const pip_patterns = """
+  I dreamed that a <noun> <poked> Santa
+  the <adjective> <nouns> are <where> my <noun>
+  can I <poke> the <topic> if it <acts>
+  Zoe <poked> my <noun> so it <acted>
   can <nouns> <act> when they are <adjective>
   I am a <adjective> <noun> who <pokes> <nouns>
   why does the <noun> smell like <stuff>
