@@ -4,5 +4,6 @@
 @import "./styles/kitchen.css";
 @import "./styles/sponge.css";
 @import "./styles/panel.css";
+@import "./styles/verdict.css";
 
 @palette { color: #1f6f78 }

@@ -1,6 +1,7 @@
 import ./game
 import ./listening_view { Listening }
 import ./stage_view { Stage }
+import ./verdict_view { Verdict }
 
 fn press_key(event: KeyEvent) {
   if event.key != " " { return }
@@ -21,7 +22,7 @@ view Page() {
     </header>
     <div class="play">
       <Stage/>
-      <Listening/>
+      if game.saying is some(said) { <Verdict said={said}/> } else { <Listening/> }
     </div>
   </main>
 }

@@ -3,7 +3,7 @@ import ./day { Meal }
 import ./family { Speaker }
 import ./game
 
-type Manner = quiet | talking
+type Manner = quiet | talking | laughing | puzzled
 
 // Words enter on the right, so the one who's talking said the word that's this far ahead.
 const distance_to_table = 700
@@ -14,7 +14,9 @@ live talker = {
 }
 
 fn manner_of(speaker: Speaker) -> Manner {
-  if @talker == speaker { :talking } else { :quiet }
+  said = game.saying else return if @talker == speaker { :talking } else { :quiet }
+  if game.is_wringing { return :quiet }
+  if said.outcome is :sense(_, _) { :laughing } else { :puzzled }
 }
 
 table stature(speaker: Speaker) -> F64 {
@@ -73,8 +75,13 @@ view Person(speaker: Speaker, manner: Manner) {
 }
 
 view Expression(manner: Manner) {
-  <path d="M-14-119v3M14-119v3" stroke-width="6"/>
+  if manner != :laughing { <path d="M-14-119v3M14-119v3" stroke-width="6"/> }
   match manner {
+    :laughing => {
+      <path d="M-20-115q6-9 12 0M8-115q6-9 12 0" fill="none"/>
+      <path class="open-mouth" d="M-16-101h32q-1 20-16 20t-16-20"/>
+    }
+    :puzzled => <path d="M-10-89q5-6 10-2t10-3" fill="none"/>
     :quiet => <path d="M-9-95q9 7 18 0" fill="none"/>
     :talking => <path class="open-mouth" d="M-11-97h22q-1 15-11 15t-11-15"/>
   }

@@ -7,6 +7,7 @@ const units_per_second = 140.0
 pub type Grip = keyboard(Text) | pointer(Int)
 
 pub var today = new_day()
+pub var is_wringing = false
 var grips: List<Grip> = []
 
 // The talk moves in whole units, and this is the part of one that's left over.
@@ -30,7 +31,22 @@ pub fn release(grip: Grip) { @grips.retain(other => other != grip) }
 
 fn advance(distance: Size) {
   @today.advance(distance, @is_holding)
-  if @saying is not none { @grips = [] }
+  if @saying is not none { wring() }
+}
+
+action wring() {
+  skip if running
+
+  @grips = []
+  @is_wringing = true
+  await sleep(1200ms)
+  @is_wringing = false
+}
+
+// Goes on to the next meal, or after the last, to a new day.
+pub fn move_on() {
+  if @saying is none or @is_wringing { return }
+  if @today.next_meal() is none { @today = new_day() } else { @today.serve_next_meal() }
 }
 
 task drift {

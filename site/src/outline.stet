@@ -5,7 +5,7 @@ import ./grammar { Part }
 pub table Role | label: Str {
   relative     | "which one"
   reported     | "hearsay"
-  dependent    | "why or when"
+  dependent    | "why/when"
 }
 
 // A clause inside the sentence has a depth of 1, a clause inside that one has 2, and so on.

@@ -19,3 +19,19 @@ pub fn next_word(tab: BrowserTab) -> Text {
     if passing(tab) is some(word) { return word }
   }
 }
+
+// Taps Space on each of these words as it comes by.
+pub fn splice(tab: BrowserTab, text: Str) {
+  for word in text.words() {
+    while passing(tab) != word { wait(300ms) }
+    tab.press("space")
+  }
+}
+
+// Holds Space until the sponge has wrung itself out.
+pub fn soak_anything(tab: BrowserTab) {
+  tab.key_down("space")
+  while tab.count(css(".verdict")) == 0 { wait(1s) }
+  tab.key_up("space")
+  wait(2s)
+}

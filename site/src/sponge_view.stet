@@ -2,7 +2,7 @@
 import ./family { Word }
 import ./game
 
-type Mood = listening | soaking
+type Mood = listening | soaking | wringing | proud | sheepish
 
 // Each absorbed word stains one pore in its speaker's color. These are x, y and radius.
 const pores = [
@@ -11,7 +11,12 @@ const pores = [
   (0, -114, 5), (-27, -34, 4),
 ]
 
-live mood: Mood = if game.is_holding { :soaking } else { :listening }
+live mood: Mood = match game.saying?.outcome {
+  none => if game.is_holding { :soaking } else { :listening }
+  some(_) if game.is_wringing => :wringing
+  some(:sense(_, _)) => :proud
+  some(:muddle(_, _)) => :sheepish
+}
 
 pub view SpongeFigure() {
   live swelling = 1.0 + 0.22 * F64(game.sponge.words.size) / F64(game.sponge.capacity)
@@ -22,6 +27,7 @@ pub view SpongeFigure() {
     on.pointerdown={if event.button == 0 { game.hold(:pointer(event.id)) }}
     on.pointermove={}
   >
+    if game.saying is some(said) { <Spray words={said.words}/> }
     <g class="body">
       <g class="inked">
         <rect x="-88" y="-40" width="176" height="40" rx="12" fill="#3f8f5f"/>
@@ -34,6 +40,17 @@ pub view SpongeFigure() {
       <Face/>
     </g>
   </g>
+}
+
+// One drop leaves for each word.
+view Spray(words: [Word]) {
+  for i, word in words key i {
+    <path
+      class="droplet by-{word.speaker.name}"
+      d="M{180 * i / words.size - 80}-130q-20 30 0 30t0-30"
+      style.animation-delay="{600 * i / words.size}ms"
+    />
+  }
 }
 
 view Pores(words: [Word]) {
@@ -56,6 +73,15 @@ view Face() {
       :soaking => {
         <Eyes look_x={0} look_y={-8}/>
         <ellipse cy="-45" rx="12" ry="14" fill="#7a2a30"/>
+      }
+      :wringing => <path d="M-36-94l24 12l-24 10M36-94l-24 12l24 10M-21-46l7-6l7 6l7-6l7 6l7-6l7 6"/>
+      :proud => {
+        <path d="M-38-78q14-22 28 0M10-78q14-22 28 0" stroke-width="5"/>
+        <path d="M-24-60h48q-2 28-24 28t-24-28" fill="#7a2a30"/>
+      }
+      :sheepish => {
+        <Eyes look_x={-6} look_y={7}/>
+        <path d="M-40-101l24-8M40-101l-24-8M-16-44q8-9 16-3t16-2"/>
       }
     }
   </g>

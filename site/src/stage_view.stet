@@ -14,8 +14,11 @@ pub view Stage() {
     >
       <Kitchen meal={game.today.meal}/>
       <Family/>
-      <g transform="translate(330 106)"><Stream/></g>
+      if game.saying is none { <g transform="translate(330 106)"><Stream/></g> }
       <g transform="translate(330 446)"><SpongeFigure/></g>
     </svg>
+    <div role="status">
+      if game.saying is some(said) { <p class="balloon">{said.text()}</p> }
+    </div>
   </div>
 }

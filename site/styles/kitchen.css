@@ -23,6 +23,8 @@
 .person .open-mouth { fill: #7a2a30; transform-origin: 0 -96px }
 .person.is-talking .head { animation: nod 0.7s infinite alternate ease-in-out }
 .person.is-talking .open-mouth { animation: jabber 0.18s infinite alternate }
+.person.is-laughing .head { animation: nod 0.22s 14 alternate ease-in-out }
+.person.is-puzzled .head { rotate: -11deg }
 .place-card rect { fill: var(--paper); stroke: var(--voice); stroke-width: 2.5 }
 .place-card text { fill: var(--voice); font-size: 19px; font-weight: 700; text-anchor: middle }
 

@@ -1,4 +1,4 @@
-.stage { position: relative; border-bottom: 3px solid var(--ink); user-select: none }
+.stage { position: relative; container-type: inline-size; border-bottom: 3px solid var(--ink); user-select: none }
 .stage > svg { display: block; width: 100%; max-width: none; height: auto }
 .inked { stroke: var(--ink); stroke-width: 3; stroke-linecap: round; stroke-linejoin: round }
 

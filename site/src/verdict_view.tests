@@ -1,0 +1,81 @@
+// A page test always hears the same talk. Breakfast, whose topic is the vicar, begins:
+//   Pip: why does the moon smell like custard
+//   Dad: those slugs betrayed the lawnmower that sulks
+//   Mum: frankly my lasagne hears that you sneezed
+//   Gran: I forgot that the vicar ducked politely
+import test_tabs { css, wait }
+import ./player { absorbed, open_game, splice }
+
+with test_tabs
+
+test "a full sponge wrings out its words, and shows how they scored" {
+  tab = open_game()
+  splice(tab, "custard hears the vicar")
+  expect tab.count(css(".verdict")) == 0
+  splice(tab, "ducked")
+  wait(2s)
+  expect tab.texts(css(".balloon")) == ["Custard hears the vicar ducked."]
+  expect absorbed(tab) == ["custard", "hears", "the", "vicar", "ducked"]
+  expect tab.texts(css(".who")) == ["Pip", "Mum", "Gran"]
+  expect tab.texts(css(".brace")) == ["hearsay +30", "", ""]
+  expect tab.texts(css(".term b")) == ["50", "30", "40", "3", "360"]
+  expect tab.count(css(".is-laughing")) == 5 and tab.count(css(".marked")) == 0
+}
+
+test "a muddle is marked and explained" {
+  (text, word, reason) = each(
+    (
+      "those slugs sulks frankly my",
+      "sulks",
+      "All was well until “sulks”, which can't go there in the sponge's grammar.",
+    ),
+    (
+      "moon smell like custard those",
+      "moon",
+      "In the sponge's grammar, no sentence begins with “moon”.",
+    ),
+    (
+      "the moon betrayed the that",
+      "that",
+      "All was well until “that”, which can't go there in the sponge's grammar.",
+    ),
+    (
+      "does the moon smell like",
+      "like",
+      "The sponge filled up at “like”, with the sentence unfinished.",
+    ),
+    (
+      "does the moon that sulks",
+      "that",
+      "After “that” there was room for 1 word, and the sentence needed more.",
+    ),
+  )
+  tab = open_game()
+  splice(tab, text)
+  wait(2s)
+  expect absorbed(tab).join(" ") == text
+  expect tab.texts(css(".marked .word")) == [word] and tab.texts(css(".reason")) == [reason]
+  expect tab.count(css(".is-puzzled")) == 5 and tab.count(css(".term")) == 0
+}
+
+test "a key that's still down from soaking neither skips the verdict nor soaks the next meal" {
+  key = each("space", "enter")
+  tab = open_game()
+  tab.key_down(key)
+  wait(10s)
+  tab.key_repeat(key)
+  tab.click("On to lunch")
+  tab.key_repeat(key)
+  wait(4s)
+  expect tab.count(css(".blank")) == 7
+}
+
+test "Enter moves on, once the wringing is over" {
+  tab = open_game()
+  splice(tab, "why does the moon smell")
+  tab.press("enter")
+  expect tab.is_disabled("On to lunch")
+  wait(2s)
+  tab.press("enter")
+  expect tab.count(css(".blank")) == 7 and tab.is_focused("Hold to soak")
+}
