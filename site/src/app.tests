@@ -1,5 +1,5 @@
 import test_tabs { css, wait }
-import ./player { absorbed, next_word, open_game }
+import ./player { absorbed, next_word, open_game, splice }
 
 with test_tabs
 
@@ -42,4 +42,16 @@ test "a pointer that slides off before it lets go doesn't leave the sponge soaki
   expect tab.attribute("Hold to soak", "aria-pressed") == "true"
   tab.pointer_up()
   expect tab.attribute("Hold to soak", "aria-pressed") == "false"
+}
+
+test "the stars and the advice follow what's in the sponge" {
+  tab = open_game()
+  starred = css("g:has(> .star) > .bubble")
+  expect tab.texts(starred) == ["why", "does", "the", "smell", "like", "custard"]
+  splice(tab, "the")
+  expect tab.texts(starred) == ["moon", "custard", "slugs", "lawnmower"]
+  expect tab.is_visible("Next, listen for a noun (goose) or an adjective (soggy).")
+  splice(tab, "smell")
+  expect tab.count(starred) == 0
+  expect tab.is_visible("Oops, this one can't be saved. Soak up anything to wring it out.")
 }

@@ -1,6 +1,7 @@
 // The panel under the picture while the sponge listens: what it holds, and the button.
 import ./family { Word }
 import ./game
+import ./hints
 import ./score
 
 pub view Listening() {
@@ -24,10 +25,24 @@ pub view Listening() {
       }
     </ol>
     <footer>
-      <p>"Words are soaked up as they touch the dotted line."</p>
+      <Advice/>
       <SoakButton/>
     </footer>
   </section>
+}
+
+view Advice() {
+  live ideas = hints.suggestions(game.sponge)
+
+  <p class="advice">
+    if game.sponge.words.is_empty() {
+      "Hold the button to soak up words as they touch the dotted line. Starred words fit next."
+    } else if @ideas.is_empty() {
+      "Oops, this one can't be saved. Soak up anything to wring it out."
+    } else {
+      "Next, listen for {@ideas[..min(3, @ideas.size)].join(" or ")}."
+    }
+  </p>
 }
 
 // A word is labeled with its speaker wherever the speaker changes.

@@ -1,6 +1,7 @@
 // The floating words. The origin is the point where they pass over the sponge.
 import ./air { Bubble }
 import ./game
+import ./hints
 
 pub view Stream() {
   live position = F64(game.today.round.air.position) + game.spare_distance
@@ -21,6 +22,9 @@ pub view Stream() {
         }
         if bubble.soaked_at is none {
           <WordBubble bubble={bubble} is_passing={@passing == bubble.start}/>
+          if F64(bubble.end) >= @position {
+            <Star word={bubble.word.text} x={bubble.end - bubble.start - 10}/>
+          }
         } else {
           <rect class="gap-left" y="-25" width={bubble.end - bubble.start} height="50" rx="22"/>
         }
@@ -35,6 +39,14 @@ pub view Stream() {
 }
 
 fn bob(x: F64) -> F64 { 11.0 * (x / 105.0).sin() }
+
+view Star(word: Str, x: Int) {
+  live is_useful = hints.fits_next(game.sponge, word)
+
+  if @is_useful {
+    <path class="star" d="M{x}-37l4 8l9 1l-7 7l2 9l-8-5l-8 5l2-9l-7-7l9-1Z"/>
+  }
+}
 
 view WordBubble(bubble: Bubble, is_passing: Bool = false) {
   width = bubble.end - bubble.start

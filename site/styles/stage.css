@@ -6,6 +6,7 @@
 .bubble text { fill: var(--ink); font-size: 24px; font-weight: 700; text-anchor: middle }
 .bubble.passing rect { fill: var(--voice) }
 .bubble.passing text { fill: white }
+.star { fill: var(--sponge); stroke: var(--ink); stroke-width: 2; stroke-linejoin: round }
 .name-tag { fill: var(--voice); font-size: 19px; font-weight: 700 }
 .gap-left { fill: none; stroke: var(--voice); stroke-width: 2; stroke-dasharray: 5 7; opacity: 0.5 }
 

@@ -1,0 +1,37 @@
+import ./day { Meal }
+import ./helpers { said_by }
+import ./round { Round }
+
+fn holding(text: Str, capacity: sponge.Capacity) -> Sponge {
+  var soaked = Sponge(capacity)
+  for word in said_by(:dad, text) {
+    if not soaked.is_full() { soaked.absorb(word) }
+  }
+
+  soaked
+}
+
+test "suggestions agree with the subject, and mind the room that's left" {
+  expect suggestions(holding("those", 5)) == ["a noun (geese)", "an adjective (soggy)"]
+  expect suggestions(holding("those", 3)) == ["a noun (geese)"]
+  expect suggestions(holding("those geese", 3)) == ["a verb (sneeze)"]
+  expect suggestions(holding("Gran sneezed", 3)) == ["an adverb (again)"]
+  expect suggestions(holding("those goose", 9)).is_empty()
+}
+
+test "following the hints always leads to a sentence, with advice at each step" {
+  seed = each(0..8)
+  var round = Round(each(Meal.all).capacity, "goose", seed)
+  for _ in 0..5000 {
+    _ = round.advance(60, false)
+    bubble = round.air.passing() else continue
+    if not fits_next(round.sponge, bubble.word.text) or bubble.start % 3 == 0 { continue }
+    expect not suggestions(round.sponge).is_empty()
+    if round.advance(0, true) is some(wrung) {
+      expect wrung.outcome is :sense(_, _)
+      return
+    }
+  }
+
+  panic("the words that were needed never came")
+}
