@@ -5,5 +5,6 @@
 @import "./styles/sponge.css";
 @import "./styles/panel.css";
 @import "./styles/verdict.css";
+@import "./styles/fridge.css";
 
 @palette { color: #1f6f78 }

@@ -1,10 +1,21 @@
+import widgets/toasts
+import widgets/tooltips
+import ./fridge_view { FridgeDoor }
 import ./game
 import ./listening_view { Listening }
 import ./stage_view { Stage }
 import ./verdict_view { Verdict }
 
+// Space presses a button that someone has tabbed to. After a click on one, it goes on soaking.
+var was_focus_clicked = false
+
+fn has_tabbed_to_a_button() -> Bool {
+  not @was_focus_clicked
+    and Window.find("button:not(#soak)", "id").any(((_, has_focus)) => has_focus)
+}
+
 fn press_key(event: KeyEvent) {
-  if event.key != " " { return }
+  if event.key != " " or has_tabbed_to_a_button() { return }
   event.prevent_default()
   if not event.repeat { game.hold(:keyboard(event.key)) }
 }
@@ -14,15 +25,24 @@ view Page() {
     class="game light"
     on.keydown={press_key(event)}
     on.keyup={game.release(:keyboard(event.key))}
-    on.pointerup={game.release(:pointer(event.id))}
+    on.focusin={@was_focus_clicked = false}
+    on.pointerup={
+      @was_focus_clicked = true
+      game.release(:pointer(event.id))
+    }
     on.pointercancel={game.release(:pointer(event.id))}
   >
     <header>
       <h1>"The Eavesdropping Sponge"</h1>
     </header>
-    <div class="play">
-      <Stage/>
-      if game.saying is some(said) { <Verdict said={said}/> } else { <Listening/> }
+    <div class="room">
+      <div class="play">
+        <Stage/>
+        if game.wrung is some(said) { <Verdict said={said}/> } else { <Listening/> }
+      </div>
+      <FridgeDoor/>
     </div>
+    <toasts.ToastList/>
+    <tooltips.Tooltips/>
   </main>
 }

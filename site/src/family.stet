@@ -9,10 +9,9 @@ pub table Speaker | title: Str {
   pip             | "Pip"
 }
 
-Speaker is Json
+pub Speaker is Json
 
 pub data Word { text: Text, speaker: Speaker }
-Word is Json
 
 pub fn texts(words: [Word]) -> List<Text> {
   claim result.size == words.size and (every i in 0..words.size { result[i] == words[i].text })

@@ -14,7 +14,7 @@ live talker = {
 }
 
 fn manner_of(speaker: Speaker) -> Manner {
-  said = game.saying else return if @talker == speaker { :talking } else { :quiet }
+  said = game.wrung else return if @talker == speaker { :talking } else { :quiet }
   if game.is_wringing { return :quiet }
   if said.outcome is :sense(_, _) { :laughing } else { :puzzled }
 }

@@ -1,5 +1,7 @@
 // The state of the game that's being played.
 import ./day { Day }
+import ./keepsakes
+import ./saying { Saying }
 
 const units_per_second = 140.0
 
@@ -15,12 +17,12 @@ pub var spare_distance = 0.0
 
 pub live is_holding = not @grips.is_empty()
 pub live sponge = @today.round.sponge
-pub live saying = @today.saying()
+pub live wrung = @today.saying()
 
 fn new_day() -> Day { Day(u32(Random.below(1 << 32))) }
 
 pub fn hold(grip: Grip) {
-  if @saying is not none or @grips.has(grip) { return }
+  if @wrung is not none or @grips.has(grip) { return }
   @grips.push(grip)
 
   // A tap can be over before the next frame, and it still takes the word that's passing.
@@ -31,13 +33,14 @@ pub fn release(grip: Grip) { @grips.retain(other => other != grip) }
 
 fn advance(distance: Size) {
   @today.advance(distance, @is_holding)
-  if @saying is not none { wring() }
+  if @wrung is some(said) { wring(said) }
 }
 
-action wring() {
+action wring(said: Saying) {
   skip if running
 
   @grips = []
+  keepsakes.offer(said)
   @is_wringing = true
   await sleep(1200ms)
   @is_wringing = false
@@ -45,12 +48,12 @@ action wring() {
 
 // Goes on to the next meal, or after the last, to a new day.
 pub fn move_on() {
-  if @saying is none or @is_wringing { return }
+  if @wrung is none or @is_wringing { return }
   if @today.next_meal() is none { @today = new_day() } else { @today.serve_next_meal() }
 }
 
 task drift {
-  run while @saying is none
+  run while @wrung is none
 
   var last_frame = await Window.next_frame()
   loop {

@@ -35,3 +35,13 @@ pub fn soak_anything(tab: BrowserTab) {
   tab.key_up("space")
   wait(2s)
 }
+
+// Taps each starred word until the sponge has wrung itself out.
+pub fn follow_the_stars(tab: BrowserTab) {
+  while tab.count(css(".verdict")) == 0 {
+    if tab.count(css(".passing + .star")) > 0 { tab.press("space") }
+    wait(400ms)
+  }
+
+  wait(2s)
+}

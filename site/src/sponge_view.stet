@@ -11,7 +11,7 @@ const pores = [
   (0, -114, 5), (-27, -34, 4),
 ]
 
-live mood: Mood = match game.saying?.outcome {
+live mood: Mood = match game.wrung?.outcome {
   none => if game.is_holding { :soaking } else { :listening }
   some(_) if game.is_wringing => :wringing
   some(:sense(_, _)) => :proud
@@ -27,7 +27,7 @@ pub view SpongeFigure() {
     on.pointerdown={if event.button == 0 { game.hold(:pointer(event.id)) }}
     on.pointermove={}
   >
-    if game.saying is some(said) { <Spray words={said.words}/> }
+    if game.wrung is some(said) { <Spray words={said.words}/> }
     <g class="body">
       <g class="inked">
         <rect x="-88" y="-40" width="176" height="40" rx="12" fill="#3f8f5f"/>

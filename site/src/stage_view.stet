@@ -14,11 +14,11 @@ pub view Stage() {
     >
       <Kitchen meal={game.today.meal}/>
       <Family/>
-      if game.saying is none { <g transform="translate(330 106)"><Stream/></g> }
+      if game.wrung is none { <g transform="translate(330 106)"><Stream/></g> }
       <g transform="translate(330 446)"><SpongeFigure/></g>
     </svg>
     <div role="status">
-      if game.saying is some(said) { <p class="balloon">{said.text()}</p> }
+      if game.wrung is some(said) { <p class="balloon">{said.text()}</p> }
     </div>
   </div>
 }

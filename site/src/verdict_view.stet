@@ -1,5 +1,6 @@
 // The panel under the picture once the sponge has been wrung.
 import ./game
+import ./keepsakes
 import ./listening_view { SplicedWord }
 import ./outline { Clause }
 import ./saying { Saying, Trouble }
@@ -14,19 +15,19 @@ pub view Verdict(said: Saying) {
     autofocus
     on.keydown.enter={if event.target_is_self and not event.repeat { game.move_on() }}
   >
-    <h2 id="verdict">{headline(said)}</h2>
+    <header>
+      <h2 id="verdict">{headline(said)}</h2>
+      if keepsakes.notes.has(keepsakes.note_for(said)) {
+        <span class="badge success">"Pinned to the fridge"</span>
+      }
+    </header>
     <WrungWords said={said}/>
     <footer>
       match said.outcome {
         :sense(_, earned) => <Sum earned={earned}/>
         :muddle(at, trouble) => <p class="reason">{explain(said, at, trouble)}</p>
       }
-      <button
-        class="primary"
-        disabled={game.is_wringing}
-        on.keydown.space={event.stop_propagation()}
-        on.click={game.move_on()}
-      >
+      <button class="primary" disabled={game.is_wringing} on.click={game.move_on()}>
         if game.today.next_meal() is some(meal) {
           "On to {meal.title.lower_ascii()}"
         } else {

@@ -21,7 +21,7 @@ body { background: #f6ecd8 }
 
 .game {
   /* The width follows the window's height too, which keeps the button in view under the picture. */
-  max-width: clamp(62rem, 168vh, 100rem);
+  max-width: clamp(62rem, 190vh, 100rem);
   margin: 0 auto;
   padding: 0.75rem 1.25rem 1.25rem;
   background: none;
@@ -38,6 +38,12 @@ body { background: #f6ecd8 }
 }
 
 h1 { margin: 0; font-size: clamp(1.45rem, 3vw, 2rem); font-style: italic; font-weight: 700 }
+
+.room { display: grid; grid-template-columns: minmax(0, 1fr); gap: 1rem }
+
+@media (min-width: 960px) {
+  .room { grid-template-columns: minmax(0, 1fr) 17.5rem }
+}
 
 .play {
   display: flex;

@@ -1,0 +1,49 @@
+// The fridge door, which has a few magnets for the best sayings.
+import json { Json }
+import ./family { Speaker }
+
+pub const magnets = 6
+
+pub data Note { key text: Text, points: Int, speakers: List<Speaker> }
+pub Note is Json
+
+pub type Fridge { pub readonly notes: List<Note> }
+  claim @notes.size <= magnets
+  // The best note is at the top, and no saying is there twice.
+  // allow(slow-guard): The claim above keeps the list short.
+  claim every lower in 0..@notes.size {
+    every upper in 0..lower {
+      @notes[upper].points >= @notes[lower].points and @notes[upper].text != @notes[lower].text
+    }
+  }
+
+pub Fridge is Json
+
+pub fn Fridge.new() -> Fridge { Fridge { notes: [] } }
+
+pub fn Fridge.pin(edit self, note: Note) {
+  // A saying only misses out, or comes down, for want of a magnet that a worse one isn't using.
+  claim @does_justice_to(note)
+  claim every earlier in old @notes { @does_justice_to(earlier) }
+  claim every pinned in @notes { pinned == note or old @notes.has(pinned) }
+
+  if @notes.find_where(other => other.text == note.text) is some(twin) {
+    if @notes[twin].points >= note.points { return }
+    _ = @notes.remove(twin)
+  }
+
+  // In a tie, the older note keeps its place.
+  place = @notes.find_where(other => other.points < note.points) else @notes.size
+  @notes.insert(place, note)
+  @notes.truncate(magnets)
+}
+
+// The saying is up with at least these points, or else the door is full of ones that are as good.
+spec fn Fridge.does_justice_to(self, note: Note) -> Bool {
+  (any pinned in @notes { pinned.text == note.text and pinned.points >= note.points })
+    or (@notes.size == magnets and (every pinned in @notes { pinned.points >= note.points }))
+}
+
+pub fn Fridge.unpin(edit self, text: Str) {
+  if @notes.find_where(note => note.text == text) is some(at) { _ = @notes.remove(at) }
+}

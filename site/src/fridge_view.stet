@@ -1,0 +1,73 @@
+// The fridge, beside the game.
+import icons { Icon }
+import widgets/toasts
+import ./fridge { Note }
+import ./game
+import ./keepsakes
+
+action copy_note(note: Note) {
+  queue if running
+
+  if await Clipboard.write(note.text) {
+    toasts.show("Copied.", kind: :success)
+  } else {
+    toasts.show("This browser wouldn't copy it.", kind: :error)
+  }
+}
+
+pub view FridgeDoor() {
+  live latest = game.wrung.map(said => keepsakes.note_for(said))
+
+  <aside class="fridge" aria-labelledby="fridge-title">
+    <div class="freezer">
+      <h2 id="fridge-title" aria-label="Best sayings">
+        for i, letter in "BEST SAYINGS".bytes key i { <span>"{Char(letter)}"</span> }
+      </h2>
+    </div>
+    <div class="door" tabindex="-1">
+      <ol>
+        for note in keepsakes.notes { <PinnedNote note={note} is_latest={@latest == note}/> }
+      </ol>
+      if keepsakes.notes.is_empty() {
+        <p>"Nothing here yet. Wring out a sentence, and it gets a magnet."</p>
+      }
+      <div class="spare-magnets">
+        for _ in keepsakes.notes.size..fridge.magnets { <span class="magnet"></span> }
+      </div>
+    </div>
+  </aside>
+}
+
+view PinnedNote(note: Note, is_latest: Bool) {
+  <li class="note" class.latest={is_latest}>
+    <span class="magnet"></span>
+    <blockquote>{note.text}</blockquote>
+    <footer>
+      <b>{note.points.with_commas()}</b>
+      for speaker in note.speakers {
+        <span
+          class="dot by-{speaker.name}"
+          role="img"
+          aria-label={speaker.title}
+          data-tip={speaker.title}
+        ></span>
+      }
+      <button
+        class="ghost icon small"
+        aria-label="Copy “{note.text}”"
+        data-tip="Copy"
+        on.click={copy_note(note)}
+      >
+        <Icon name={icons.clipboard}/>
+      </button>
+      <button
+        class="ghost icon small"
+        aria-label="Take down “{note.text}”"
+        data-tip="Take down"
+        on.click={keepsakes.take_down(note)}
+      >
+        <Icon name={icons.x}/>
+      </button>
+    </footer>
+  </li>
+}

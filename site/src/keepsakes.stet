@@ -1,0 +1,29 @@
+// What the browser keeps from one day to the next.
+import storage
+import widgets/toasts
+import ./fridge { Fridge, Note }
+import ./saying { Saying }
+import ./score
+
+live door = storage.slot("fridge", Fridge())
+
+pub live notes = @door.value.notes
+
+pub fn note_for(said: Saying) -> Note {
+  Note { text: said.text(), points: said.points(), speakers: score.speakers_of(said.words) }
+}
+
+pub fn offer(said: Saying) {
+  if said.outcome is not :sense(_, _) { return }
+  note = note_for(said)
+  @door.change(it => it.pin(note))
+}
+
+pub action take_down(note: Note) {
+  overlap if running
+
+  @door.change(it => it.unpin(note.text))
+  if await toasts.show_with_button("Taken off the fridge.", "Undo") {
+    @door.change(it => it.pin(note))
+  }
+}
