@@ -6,5 +6,6 @@
 @import "./styles/panel.css";
 @import "./styles/verdict.css";
 @import "./styles/fridge.css";
+@import "./styles/day.css";
 
 @palette { color: #1f6f78 }

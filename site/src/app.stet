@@ -1,5 +1,6 @@
 import widgets/toasts
 import widgets/tooltips
+import ./day_view { DayReview, Scoreboard }
 import ./fridge_view { FridgeDoor }
 import ./game
 import ./listening_view { Listening }
@@ -37,11 +38,13 @@ view Page() {
     </header>
     <div class="room">
       <div class="play">
+        <Scoreboard/>
         <Stage/>
         if game.wrung is some(said) { <Verdict said={said}/> } else { <Listening/> }
       </div>
       <FridgeDoor/>
     </div>
+    if game.is_reviewing { <DayReview/> }
     <toasts.ToastList/>
     <tooltips.Tooltips/>
   </main>

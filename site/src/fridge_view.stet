@@ -23,6 +23,7 @@ pub view FridgeDoor() {
       <h2 id="fridge-title" aria-label="Best sayings">
         for i, letter in "BEST SAYINGS".bytes key i { <span>"{Char(letter)}"</span> }
       </h2>
+      if keepsakes.best_day > 0 { <p>"Best day: {keepsakes.best_day.with_commas()}"</p> }
     </div>
     <div class="door" tabindex="-1">
       <ol>

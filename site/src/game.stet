@@ -10,6 +10,7 @@ pub type Grip = keyboard(Text) | pointer(Int)
 
 pub var today = new_day()
 pub var is_wringing = false
+pub var is_reviewing = false
 var grips: List<Grip> = []
 
 // The talk moves in whole units, and this is the part of one that's left over.
@@ -41,15 +42,23 @@ action wring(said: Saying) {
 
   @grips = []
   keepsakes.offer(said)
+  keepsakes.record_day(@today.points())
   @is_wringing = true
   await sleep(1200ms)
   @is_wringing = false
 }
 
-// Goes on to the next meal, or after the last, to a new day.
+// Goes on to the next meal, or after the last, to the day's review.
 pub fn move_on() {
   if @wrung is none or @is_wringing { return }
-  if @today.next_meal() is none { @today = new_day() } else { @today.serve_next_meal() }
+  if @today.next_meal() is none { @is_reviewing = true } else { @today.serve_next_meal() }
+}
+
+pub fn close_review() { @is_reviewing = false }
+
+pub fn start_new_day() {
+  @is_reviewing = false
+  @today = new_day()
 }
 
 task drift {

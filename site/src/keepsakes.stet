@@ -6,8 +6,12 @@ import ./saying { Saying }
 import ./score
 
 live door = storage.slot("fridge", Fridge())
+live record = storage.slot("best-day", 0)
 
 pub live notes = @door.value.notes
+pub live best_day = @record.value
+
+pub fn record_day(points: Int) { @record.change(it => it = max(it, points)) }
 
 pub fn note_for(said: Saying) -> Note {
   Note { text: said.text(), points: said.points(), speakers: score.speakers_of(said.words) }

@@ -31,7 +31,7 @@ pub view Verdict(said: Saying) {
         if game.today.next_meal() is some(meal) {
           "On to {meal.title.lower_ascii()}"
         } else {
-          "Start a new day"
+          "Review the day"
         }
       </button>
     </footer>

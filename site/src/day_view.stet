@@ -1,0 +1,53 @@
+// How the day is going, and how it went.
+import widgets/dialog
+import ./day { Meal }
+import ./game
+import ./keepsakes
+
+pub view Scoreboard() {
+  <div class="scoreboard">
+    <ol aria-label="Meals">
+      for meal in Meal.all {
+        <li aria-current={if meal == game.today.meal { "step" } else { "false" }}>
+          <span>{meal.title}</span>
+          if game.today.sayings.get(Int(meal)) is some(said) {
+            <b>{said.points().with_commas()}</b>
+          }
+        </li>
+      }
+    </ol>
+    <p>"Today " <b>{game.today.points().with_commas()}</b></p>
+  </div>
+}
+
+table rank(points: Int) -> Str {
+  ..=499      => "Damp Dishcloth"
+  500..=1499  => "Promising Scourer"
+  1500..=2999 => "Kitchen Gossip"
+  3000..=4999 => "Sage of the Sink"
+  else        => "Porous Laureate"
+}
+
+pub view DayReview() {
+  live points = game.today.points()
+
+  <dialog.Dialog class="review" aria-labelledby="review-title" on.close={game.close_review()}>
+    <h2 id="review-title" tabindex="-1" autofocus>"Overheard today"</h2>
+    <ol>
+      for i, said in game.today.sayings key i {
+        <li class.muddled={said.outcome is :muddle(_, _)}>
+          <div><small>{Meal.all[i].title}</small> <q>{said.text()}</q></div>
+          <b>{said.points().with_commas()}</b>
+        </li>
+      }
+    </ol>
+    <p class="rank">"{@points.with_commas()} points: {rank(@points)}"</p>
+    <footer>
+      if @points > 0 and @points == keepsakes.best_day {
+        <span class="badge success">"Your best day yet"</span>
+      }
+      <button on.click={game.close_review()}>"Close"</button>
+      <button class="primary" on.click={game.start_new_day()}>"Start a new day"</button>
+    </footer>
+  </dialog.Dialog>
+}

@@ -1,0 +1,34 @@
+import test_tabs { css, wait }
+import ./player { open_game, soak_anything, splice }
+
+with test_tabs
+
+test "a whole day is added up, reviewed and remembered" {
+  set_time_limit(2m)
+  tab = open_game()
+  splice(tab, "custard hears the vicar ducked")
+  wait(2s)
+  tab.click("On to lunch")
+  splice(tab, "the gigantic frogs juggled the whisk once")
+  wait(2s)
+  for (meal, bad_start) in [("tea", "my hid"), ("dinner", "them"), ("midnight snack", "which")] {
+    tab.click("On to {meal}")
+    splice(tab, bad_start)
+    soak_anything(tab)
+  }
+
+  expect tab.texts(css(".scoreboard b")) == ["360", "280", "0", "0", "0", "640"]
+  expect tab.texts(css("[aria-current=step] span")) == ["Midnight snack"]
+  tab.click("Review the day")
+  expect tab.texts(css(".review li b")) == ["360", "280", "0", "0", "0"]
+  expect tab.texts(css(".review q"))[0] == "Custard hears the vicar ducked."
+  expect tab.is_visible("640 points: Promising Scourer") and tab.is_visible("Your best day yet")
+  tab.press("escape")
+  tab.click("Review the day")
+  tab.click("Start a new day")
+  expect tab.texts(css(".scoreboard b")) == ["0"] and tab.count(css(".blank")) == 5
+  expect tab.is_focused("Hold to soak")
+  soak_anything(tab)
+  tab.reload()
+  expect tab.is_visible("Best day: 640")
+}

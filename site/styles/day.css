@@ -1,0 +1,31 @@
+.scoreboard {
+  display: flex;
+  gap: 1rem;
+  align-items: center;
+  justify-content: space-between;
+  padding: 0.3rem 1rem 0.4rem 0.5rem;
+  background: var(--ink);
+  color: #e6dbd0;
+  font-size: 0.9rem;
+  white-space: nowrap;
+}
+
+.scoreboard ol { display: flex; flex-wrap: wrap; margin: 0; padding: 0; list-style: none }
+.scoreboard li { display: flex; gap: 0.4rem; margin: 0; padding: 0.1rem 0.7rem; border-radius: 1rem }
+.scoreboard li[aria-current="step"] { background: var(--sponge); color: var(--ink); font-weight: 700 }
+.scoreboard p { margin: 0 }
+.scoreboard p b { color: var(--sponge); font-size: 1.1rem }
+
+.game dialog { width: 38rem; max-width: calc(100vw - 1rem); border: 3px solid var(--ink); border-radius: 20px; background: var(--paper) }
+.game dialog h2 { font-size: 1.6rem; font-style: italic; font-weight: 700; outline: none }
+
+.review ol { padding: 0; list-style: none }
+.review li { display: flex; gap: 1rem; align-items: center; justify-content: space-between; margin: 0; padding: 0.4rem 0; border-bottom: 2px dotted #d8cab0 }
+.review small { display: block; color: var(--faint-ink) }
+.review q { font: italic 1.1rem / 1.25 var(--font-heading) }
+.review .muddled q { color: var(--faint-ink); text-decoration: line-through }
+.rank { padding: 0.6rem; border-radius: 0.7rem; background: var(--sponge); font: 700 1.3rem var(--font-heading); text-align: center }
+
+@media (max-width: 640px) {
+  .scoreboard li:not([aria-current="step"]) { display: none }
+}
