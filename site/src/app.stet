@@ -1,3 +1,4 @@
+import widgets/shortcuts { Command }
 import widgets/toasts
 import widgets/tooltips
 import ./day_view { DayReview, Scoreboard }
@@ -5,7 +6,17 @@ import ./fridge_view { FridgeDoor }
 import ./game
 import ./listening_view { Listening }
 import ./stage_view { Stage }
+import ./toolbar_view { Toolbar }
 import ./verdict_view { Verdict }
+
+type Shortcut = pause | let_pass
+
+const commands = [
+  Command { id: Shortcut.pause, label: "Pause or resume", keys: "p" },
+  Command { id: Shortcut.let_pass, label: "Let a word pass, going word by word", keys: "right" },
+]
+
+var listener = shortcuts.Listener()
 
 // Space presses a button that someone has tabbed to. After a click on one, it goes on soaking.
 var was_focus_clicked = false
@@ -16,7 +27,17 @@ fn has_tabbed_to_a_button() -> Bool {
 }
 
 fn press_key(event: KeyEvent) {
-  if event.key != " " or has_tabbed_to_a_button() { return }
+  if event.key == " " { return press_space(event) }
+  if game.wrung is not none or event.repeat { return }
+  match @listener.press(event, commands) {
+    some(:pause) => game.toggle_pause()
+    some(:let_pass) => game.let_word_pass()
+    none => {}
+  }
+}
+
+fn press_space(event: KeyEvent) {
+  if has_tabbed_to_a_button() { return }
   event.prevent_default()
   if not event.repeat { game.hold(:keyboard(event.key)) }
 }
@@ -35,6 +56,7 @@ view Page() {
   >
     <header>
       <h1>"The Eavesdropping Sponge"</h1>
+      <Toolbar/>
     </header>
     <div class="room">
       <div class="play">

@@ -1,17 +1,20 @@
 // The state of the game that's being played.
+import ./choices
 import ./day { Day }
 import ./keepsakes
 import ./saying { Saying }
 
-const units_per_second = 140.0
-
 // Several keys and fingers can hold the button at once, and it's down until they've all let go.
-pub type Grip = keyboard(Text) | pointer(Int)
+pub type Grip = keyboard(Text) | pointer(Int) | assisted
 
 pub var today = new_day()
 pub var is_wringing = false
 pub var is_reviewing = false
+pub var is_paused = false
 var grips: List<Grip> = []
+
+// Going word by word, this is where the word starts that the player has let past.
+var waved_past: Int? = none
 
 // The talk moves in whole units, and this is the part of one that's left over.
 pub var spare_distance = 0.0
@@ -19,18 +22,35 @@ pub var spare_distance = 0.0
 pub live is_holding = not @grips.is_empty()
 pub live sponge = @today.round.sponge
 pub live wrung = @today.saying()
+pub live passing = @today.round.air.passing()
 
 fn new_day() -> Day { Day(u32(Random.below(1 << 32))) }
 
 pub fn hold(grip: Grip) {
   if @wrung is not none or @grips.has(grip) { return }
   @grips.push(grip)
+  @is_paused = false
 
   // A tap can be over before the next frame, and it still takes the word that's passing.
   advance(0)
 }
 
 pub fn release(grip: Grip) { @grips.retain(other => other != grip) }
+
+pub fn toggle_pause() { @is_paused = not @is_paused }
+
+pub fn let_word_pass() {
+  @is_paused = false
+  @waved_past = @passing?.start
+}
+
+// Going word by word, the talk stops with the middle of each word over the sponge.
+fn allowed(distance: Size) -> Size {
+  bubble = @passing else return distance
+  if choices.pace != :word_by_word or @waved_past == bubble.start { return distance }
+  middle = (bubble.start + bubble.end) / 2
+  (middle - @today.round.air.position).clamp(0, distance)
+}
 
 fn advance(distance: Size) {
   @today.advance(distance, @is_holding)
@@ -41,6 +61,7 @@ action wring(said: Saying) {
   skip if running
 
   @grips = []
+  @waved_past = none
   keepsakes.offer(said)
   keepsakes.record_day(@today.points())
   @is_wringing = true
@@ -62,7 +83,7 @@ pub fn start_new_day() {
 }
 
 task drift {
-  run while @wrung is none
+  run while @wrung is none and not @is_paused
 
   var last_frame = await Window.next_frame()
   loop {
@@ -71,9 +92,9 @@ task drift {
     // After a stall, the talk goes on from where it was, so that no word passes unseen.
     seconds = min(now - last_frame, 100.0) / 1000.0
     last_frame = now
-    distance = @spare_distance + units_per_second * seconds
+    distance = @spare_distance + choices.pace.units_per_second * seconds
     @spare_distance = distance - distance.floor()
-    advance(distance.floor().to_int() else 0)
+    advance(allowed(distance.floor().to_int() else 0))
   }
 }
 

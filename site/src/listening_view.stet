@@ -1,4 +1,5 @@
 // The panel under the picture while the sponge listens: what it holds, and the button.
+import ./choices
 import ./family { Word }
 import ./game
 import ./hints
@@ -26,9 +27,31 @@ pub view Listening() {
     </ol>
     <footer>
       <Advice/>
-      <SoakButton/>
+      <div class="controls">
+        if choices.pace == :word_by_word and not game.is_paused {
+          <button data-tip="Let it pass" data-tip-keys="→" on.click={game.let_word_pass()}>
+            "Let it pass"
+          </button>
+        } else {
+          <button on.click={game.toggle_pause()}>
+            if game.is_paused { "Resume" } else { "Pause" }
+          </button>
+        }
+        <SoakButton/>
+      </div>
     </footer>
+    if choices.pace == :word_by_word { <Announcer/> }
   </section>
+}
+
+// A screen reader can't follow the picture, so this tells it each word that waits.
+view Announcer() {
+  <p class="announcer sr-only" role="status">
+    if game.passing?.word is some(word) {
+      "{word.speaker.title}: {word.text}"
+      if choices.has_hints and hints.fits_next(game.sponge, word.text) { ", which fits" }
+    }
+  </p>
 }
 
 view Advice() {
@@ -36,7 +59,10 @@ view Advice() {
 
   <p class="advice">
     if game.sponge.words.is_empty() {
-      "Hold the button to soak up words as they touch the dotted line. Starred words fit next."
+      "Hold the button to soak up words as they touch the dotted line."
+      if choices.has_hints { " Starred words fit next." }
+    } else if not choices.has_hints {
+      "There's room for {game.sponge.room()} more."
     } else if @ideas.is_empty() {
       "Oops, this one can't be saved. Soak up anything to wring it out."
     } else {
@@ -58,6 +84,12 @@ pub view SplicedWord(words: [Word], at: Int) {
 // The page as a whole hears Space, and hears each key and pointer let go. Listening for moves makes
 // the button follow a pointer that leaves the page.
 view SoakButton() {
+  // Assistive tools send a click with no press before it.
+  fn tap() {
+    game.hold(:assisted)
+    game.release(:assisted)
+  }
+
   <button
     id="soak"
     class="soak"
@@ -66,6 +98,7 @@ view SoakButton() {
     on.pointerdown={if event.button == 0 { game.hold(:pointer(event.id)) }}
     on.pointermove={}
     on.keydown.enter.prevent={if not event.repeat { game.hold(:keyboard(event.key)) }}
+    on.click={if event.click_count == 0 { tap() }}
     on.contextmenu.prevent={}
   >
     "Hold to soak"

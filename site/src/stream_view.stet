@@ -1,11 +1,12 @@
 // The floating words. The origin is the point where they pass over the sponge.
 import ./air { Bubble }
+import ./choices
 import ./game
 import ./hints
 
 pub view Stream() {
   live position = F64(game.today.round.air.position) + game.spare_distance
-  live passing = game.today.round.air.passing()?.start
+  live passing = game.passing?.start
 
   <path
     class="funnel"
@@ -41,7 +42,7 @@ pub view Stream() {
 fn bob(x: F64) -> F64 { 11.0 * (x / 105.0).sin() }
 
 view Star(word: Str, x: Int) {
-  live is_useful = hints.fits_next(game.sponge, word)
+  live is_useful = choices.has_hints and hints.fits_next(game.sponge, word)
 
   if @is_useful {
     <path class="star" d="M{x}-37l4 8l9 1l-7 7l2 9l-8-5l-8 5l2-9l-7-7l9-1Z"/>

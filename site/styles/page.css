@@ -39,6 +39,9 @@ body { background: #f6ecd8 }
 
 h1 { margin: 0; font-size: clamp(1.45rem, 3vw, 2rem); font-style: italic; font-weight: 700 }
 
+.toolbar { display: flex; flex-wrap: wrap; gap: 0.25rem; align-items: center }
+.toolbar .segmented { margin-right: 0.5rem; background: #e9dcc0 }
+
 .room { display: grid; grid-template-columns: minmax(0, 1fr); gap: 1rem }
 
 @media (min-width: 960px) {
@@ -57,6 +60,11 @@ h1 { margin: 0; font-size: clamp(1.45rem, 3vw, 2rem); font-style: italic; font-w
 
 @media (max-width: 640px) {
   .game { padding: 0.5rem }
+  .game > header { column-gap: 0 }
+  h1 { flex: 1; font-size: 1.2rem }
+  .toolbar { display: contents }
+  .toolbar .segmented { order: 1; width: 100%; margin: 0 }
+  .toolbar .segmented button { flex: auto; font-size: 0.85rem }
 }
 
 @media (prefers-reduced-motion: reduce) {

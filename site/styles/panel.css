@@ -41,6 +41,9 @@
   from { opacity: 0; transform: translateY(-1rem) scale(0.6) }
 }
 
+.controls { display: flex; flex: none; gap: 0.75rem; align-items: center }
+.controls button:not(.soak) { min-width: 6rem; height: 3rem }
+
 .soak {
   min-width: 14rem;
   height: 3.6rem;
@@ -61,6 +64,7 @@
 @media (max-width: 640px) {
   .panel { padding: 0.8rem }
   .panel footer { flex-direction: column; align-items: stretch }
+  .panel footer .soak { flex: 1; min-width: 0 }
 
   /* The button comes first, so that it stays under the thumb as the words wrap. */
   .panel.listening, .panel.listening footer { flex-direction: column-reverse }

@@ -1,0 +1,24 @@
+// The settings, at the top of the page.
+import icons { Icon }
+import ./choices { Pace }
+
+pub view Toolbar() {
+  <div class="toolbar">
+    <div class="segmented" role="group" aria-label="Pace">
+      for pace in Pace.all {
+        <button aria-pressed={pace == choices.pace} on.click={choices.set_pace(pace)}>
+          {pace.title}
+        </button>
+      }
+    </div>
+    <button
+      class="ghost icon"
+      aria-label="Hints"
+      data-tip="Hints"
+      aria-pressed={choices.has_hints}
+      on.click={choices.toggle_hints()}
+    >
+      <Icon name={if choices.has_hints { icons.star } else { icons.star_off }}/>
+    </button>
+  </div>
+}

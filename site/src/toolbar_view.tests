@@ -1,0 +1,51 @@
+import test_tabs { css, wait }
+import ./player { absorbed, open_game, passing, splice }
+
+with test_tabs
+
+// The first four words are 330, 418, 520 and 608 units from the sponge.
+test "each pace brings the words at its own speed, and is remembered" {
+  (pace, count) = each(("Gentle", 0), ("Chatty", 1), ("Frantic", 3))
+  tab = open_game()
+  tab.click(pace)
+  tab.key_down("space")
+  wait(2s)
+  expect absorbed(tab).size == count
+  tab.key_up("space")
+  tab.reload()
+  expect tab.texts(css(".segmented [aria-pressed=true]")) == [pace]
+}
+
+test "word by word, each word waits to be soaked or let past" {
+  tab = open_game()
+  tab.click("Word by word")
+  wait(10s)
+  expect passing(tab) == "why"
+  tab.click("Let it pass")
+  wait(3s)
+  tab.press("right")
+  wait(3s)
+  expect passing(tab) == "the" and tab.texts(css(".announcer")) == ["Pip: the, which fits"]
+  tab.press("space")
+  wait(3s)
+  expect passing(tab) == "moon" and absorbed(tab) == ["the"]
+}
+
+test "a pause lasts until it's ended, or the sponge soaks" {
+  tab = open_game()
+  wait(3s)
+  tab.press("p")
+  wait(10s)
+  expect passing(tab) == "why" and tab.is_visible("Resume")
+  tab.press("space")
+  expect absorbed(tab) == ["why"] and tab.is_visible("Pause")
+}
+
+test "with hints off, nothing is given away" {
+  tab = open_game()
+  expect tab.count(css(".star")) > 0
+  tab.click("Hints")
+  expect tab.count(css(".star")) == 0
+  splice(tab, "the smell")
+  expect tab.texts(css(".advice")) == ["There's room for 3 more."]
+}
