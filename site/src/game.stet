@@ -3,6 +3,7 @@ import ./choices
 import ./day { Day }
 import ./keepsakes
 import ./saying { Saying }
+import ./sounds
 
 // Several keys and fingers can hold the button at once, and it's down until they've all let go.
 pub type Grip = keyboard(Text) | pointer(Int) | assisted
@@ -53,7 +54,9 @@ fn allowed(distance: Size) -> Size {
 }
 
 fn advance(distance: Size) {
+  room_before = @sponge.room()
   @today.advance(distance, @is_holding)
+  if @sponge.room() < room_before { sounds.gulp(@sponge.words.size) }
   if @wrung is some(said) { wring(said) }
 }
 
@@ -64,6 +67,7 @@ action wring(said: Saying) {
   @waved_past = none
   keepsakes.offer(said)
   keepsakes.record_day(@today.points())
+  sounds.wring(said)
   @is_wringing = true
   await sleep(1200ms)
   @is_wringing = false

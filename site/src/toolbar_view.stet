@@ -20,5 +20,14 @@ pub view Toolbar() {
     >
       <Icon name={if choices.has_hints { icons.star } else { icons.star_off }}/>
     </button>
+    <button
+      class="ghost icon"
+      aria-label="Sound"
+      data-tip="Sound"
+      aria-pressed={choices.has_sound}
+      on.click={choices.toggle_sound()}
+    >
+      <Icon name={if choices.has_sound { icons.volume_2 } else { icons.volume_x }}/>
+    </button>
   </div>
 }

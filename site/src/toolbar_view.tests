@@ -49,3 +49,11 @@ test "with hints off, nothing is given away" {
   splice(tab, "the smell")
   expect tab.texts(css(".advice")) == ["There's room for 3 more."]
 }
+
+test "sound stays off once it's turned off" {
+  tab = open_game()
+  expect tab.attribute("Sound", "aria-pressed") == "true"
+  tab.click("Sound")
+  tab.reload()
+  expect tab.attribute("Sound", "aria-pressed") == "false"
+}
