@@ -7,5 +7,6 @@
 @import "./styles/verdict.css";
 @import "./styles/fridge.css";
 @import "./styles/day.css";
+@import "./styles/dialogs.css";
 
 @palette { color: #1f6f78 }

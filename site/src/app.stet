@@ -4,16 +4,18 @@ import widgets/tooltips
 import ./day_view { DayReview, Scoreboard }
 import ./fridge_view { FridgeDoor }
 import ./game
+import ./help_view { Help }
 import ./listening_view { Listening }
 import ./stage_view { Stage }
 import ./toolbar_view { Toolbar }
 import ./verdict_view { Verdict }
 
-type Shortcut = pause | let_pass
+type Shortcut = pause | let_pass | help
 
 const commands = [
   Command { id: Shortcut.pause, label: "Pause or resume", keys: "p" },
   Command { id: Shortcut.let_pass, label: "Let a word pass, going word by word", keys: "right" },
+  Command { id: Shortcut.help, label: "Show this help", keys: "?" },
 ]
 
 var listener = shortcuts.Listener()
@@ -28,11 +30,12 @@ fn has_tabbed_to_a_button() -> Bool {
 
 fn press_key(event: KeyEvent) {
   if event.key == " " { return press_space(event) }
-  if game.wrung is not none or event.repeat { return }
+  if event.repeat { return }
   match @listener.press(event, commands) {
-    some(:pause) => game.toggle_pause()
-    some(:let_pass) => game.let_word_pass()
-    none => {}
+    some(:pause) if game.wrung is none => game.toggle_pause()
+    some(:let_pass) if game.wrung is none => game.let_word_pass()
+    some(:help) => game.open_help()
+    else => {}
   }
 }
 
@@ -40,6 +43,12 @@ fn press_space(event: KeyEvent) {
   if has_tabbed_to_a_button() { return }
   event.prevent_default()
   if not event.repeat { game.hold(:keyboard(event.key)) }
+}
+
+// The focus would go back to the help's button, where Space would open it again.
+fn close_help() {
+  game.close_help()
+  Window.focus(if game.wrung is none { "soak" } else { "verdict" })
 }
 
 view Page() {
@@ -67,6 +76,9 @@ view Page() {
       <FridgeDoor/>
     </div>
     if game.is_reviewing { <DayReview/> }
+    if game.is_reading_help {
+      <Help on.close={close_help()}><shortcuts.Sheet commands={commands}/></Help>
+    }
     <toasts.ToastList/>
     <tooltips.Tooltips/>
   </main>

@@ -12,6 +12,7 @@ pub var today = new_day()
 pub var is_wringing = false
 pub var is_reviewing = false
 pub var is_paused = false
+pub var is_reading_help = false
 var grips: List<Grip> = []
 
 // Going word by word, this is where the word starts that the player has let past.
@@ -39,6 +40,13 @@ pub fn hold(grip: Grip) {
 pub fn release(grip: Grip) { @grips.retain(other => other != grip) }
 
 pub fn toggle_pause() { @is_paused = not @is_paused }
+
+pub fn open_help() {
+  @is_reading_help = true
+  @grips = []
+}
+
+pub fn close_help() { @is_reading_help = false }
 
 pub fn let_word_pass() {
   @is_paused = false
@@ -87,7 +95,7 @@ pub fn start_new_day() {
 }
 
 task drift {
-  run while @wrung is none and not @is_paused
+  run while @wrung is none and not @is_paused and not @is_reading_help
 
   var last_frame = await Window.next_frame()
   loop {

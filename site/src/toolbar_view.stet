@@ -1,6 +1,7 @@
 // The settings, at the top of the page.
 import icons { Icon }
 import ./choices { Pace }
+import ./game
 
 pub view Toolbar() {
   <div class="toolbar">
@@ -28,6 +29,14 @@ pub view Toolbar() {
       on.click={choices.toggle_sound()}
     >
       <Icon name={if choices.has_sound { icons.volume_2 } else { icons.volume_x }}/>
+    </button>
+    <button
+      class="ghost icon"
+      aria-label="How to play"
+      data-tip="How to play"
+      on.click={game.open_help()}
+    >
+      <Icon name={icons.book_open}/>
     </button>
   </div>
 }

@@ -10,13 +10,14 @@ import ./score { Score }
 pub view Verdict(said: Saying) {
   <section
     class="panel verdict"
-    aria-labelledby="verdict"
+    id="verdict"
+    aria-labelledby="verdict-title"
     tabindex="-1"
     autofocus
     on.keydown.enter={if event.target_is_self and not event.repeat { game.move_on() }}
   >
     <header>
-      <h2 id="verdict">{headline(said)}</h2>
+      <h2 id="verdict-title">{headline(said)}</h2>
       if keepsakes.notes.has(keepsakes.note_for(said)) {
         <span class="badge success">"Pinned to the fridge"</span>
       }

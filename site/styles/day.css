@@ -16,9 +16,6 @@
 .scoreboard p { margin: 0 }
 .scoreboard p b { color: var(--sponge); font-size: 1.1rem }
 
-.game dialog { width: 38rem; max-width: calc(100vw - 1rem); border: 3px solid var(--ink); border-radius: 20px; background: var(--paper) }
-.game dialog h2 { font-size: 1.6rem; font-style: italic; font-weight: 700; outline: none }
-
 .review ol { padding: 0; list-style: none }
 .review li { display: flex; gap: 1rem; align-items: center; justify-content: space-between; margin: 0; padding: 0.4rem 0; border-bottom: 2px dotted #d8cab0 }
 .review small { display: block; color: var(--faint-ink) }

@@ -1,0 +1,32 @@
+import test_tabs { wait }
+import ./helpers { said_by }
+import ./player { open_game, passing }
+import ./saying { Saying }
+
+test "each example is accepted, and is nested just as its title says" {
+  lesson = each(Lesson.all)
+  :sense(shape, _) =
+    Saying(said_by(:mum, lesson.example), "cat").outcome else panic("it's rejected")
+  titles = shape.clauses.map(clause => "Nested: {clause.role.label}").join(", ")
+  expect titles == if lesson.title.starts_with("Nested") { lesson.title } else { "" }
+}
+
+test "opening the help lets go of the button, and the talk waits" with test_tabs {
+  tab = open_game()
+  tab.key_down("space")
+  tab.press("?")
+  tab.key_up("space")
+  wait(10s)
+  tab.click("Back to the sink")
+  wait(3s)
+  expect passing(tab) == "why"
+}
+
+test "Space soaks again after the help is closed" with test_tabs {
+  tab = open_game()
+  wait(3s)
+  tab.click("How to play")
+  tab.click("Back to the sink")
+  tab.press("space")
+  expect player.absorbed(tab) == ["why"]
+}
