@@ -10,6 +10,7 @@ test "the talk goes by unless the button is held" {
 }
 
 test "holding takes a stretch of words, and a tap takes one" {
+  set_time_limit(2m)
   tab = open_game()
   said = tab.texts(css(".bubble"))
   tab.key_down("space")

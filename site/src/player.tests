@@ -1,8 +1,10 @@
 // Plays the page as a person does, going only by what it shows.
 import test_tabs { BrowserTab, css, open_tab, wait }
 
+// Sound would move a test to Chromium, which is far slower, so it starts off.
 pub fn open_game() -> BrowserTab {
   tab = open_tab("/")
+  tab.store(:local, "choices", `{"has_sound": false}`)
   tab.set_frame_rate(10)
   tab
 }

@@ -1,4 +1,4 @@
-import test_tabs { css, wait }
+import test_tabs { css, open_tab, wait }
 import ./player { absorbed, open_game, passing, splice }
 
 with test_tabs
@@ -51,9 +51,18 @@ test "with hints off, nothing is given away" {
 }
 
 test "sound stays off once it's turned off" {
-  tab = open_game()
+  tab = open_tab("/")
   expect tab.attribute("Sound", "aria-pressed") == "true"
   tab.click("Sound")
   tab.reload()
   expect tab.attribute("Sound", "aria-pressed") == "false"
+}
+
+test "a meal plays through with the sound on" {
+  set_time_limit(2m)
+  tab = open_game()
+  tab.click("Sound")
+  player.soak_anything(tab)
+  expect tab.texts(css(".balloon")) == ["Why does the moon smell?"]
+  expect not tab.is_disabled("On to lunch")
 }
