@@ -13,6 +13,7 @@ test "a sentence is accepted, however silly" {
     "the teapot married my lawnmower",
     "I am a very soggy wizard",
     "the vicar and I are under some gravy",
+    "that is soggy and rather purple",
     "never trust a crumpet that yodels",
     "please don't butter the moon again",
     "why does the void smell like soup",

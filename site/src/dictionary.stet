@@ -12,6 +12,7 @@ pub type Kind =
   | plural_pronoun
   | first_person_pronoun
   | object_pronoun
+  | pointing_pronoun
   | determiner
   | plural_determiner
   | mass_determiner
@@ -148,6 +149,7 @@ const singular_pronouns = listed("she he it")
 const plural_pronouns = listed("we they you")
 const first_person_pronouns = listed("I")
 const object_pronouns = listed("me him her it us them you")
+const pointing_pronouns = listed("this that")
 const determiners = listed("the my your our his her this that a every another")
 const plural_determiners = listed("the my your our his her these those some eleven")
 const mass_determiners = listed("the my your our his her this that some")
@@ -155,7 +157,7 @@ const intensifiers = listed("very rather so too slightly literally")
 const early_adverbs = listed("never always secretly just literally once politely quietly")
 
 const late_adverbs =
-  listed("again today upstairs forever politely quietly loudly secretly once too")
+  listed("again today sideways forever politely quietly loudly secretly once too")
 
 const prepositions = listed("in on under behind with without near for like")
 const relative_pronouns = listed("which who that")
@@ -177,6 +179,7 @@ pub fn words_of(kind: Kind) -> read Words {
     :plural_pronoun => plural_pronouns
     :first_person_pronoun => first_person_pronouns
     :object_pronoun => object_pronouns
+    :pointing_pronoun => pointing_pronouns
     :determiner => determiners
     :plural_determiner => plural_determiners
     :mass_determiner => mass_determiners

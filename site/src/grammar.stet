@@ -86,7 +86,7 @@ pub fn ways(part: Part) -> List<Way> {
       [:word(:auxiliary(form)), :word(:transitive(:bare))],
     ]
 
-    :subject(:singular) => [[:one_thing], [:word(:singular_pronoun)]]
+    :subject(:singular) => [[:one_thing], [:word(:singular_pronoun)], [:word(:pointing_pronoun)]]
     :subject(:first_person) => [[:word(:first_person_pronoun)]]
     :subject(_) => [
       [:several_things],
@@ -95,7 +95,11 @@ pub fn ways(part: Part) -> List<Way> {
       [:thing, :word(:pairing), :subject(:plural)],
       [:thing, :word(:pairing), :subject(:first_person)],  // the vicar and I
     ]
-    :object => [[:thing, :second_object], [:word(:object_pronoun), :second_object]]
+    :object => [
+      [:thing, :second_object],
+      [:word(:object_pronoun), :second_object],
+      [:word(:pointing_pronoun)],
+    ]
     :second_object => [[:word(:pairing), :object], []]
     :thing => [[:one_thing], [:several_things]]
     :one_thing => [
@@ -109,7 +113,11 @@ pub fn ways(part: Part) -> List<Way> {
       [:described(:plural_noun), :detail(:plural)],
     ]
     :described(kind) => [[:word(kind)], [:quality, :described(kind)]]
-    :quality => [[:word(:adjective)], [:word(:intensifier), :quality]]
+    :quality => [
+      [:word(:adjective)],
+      [:word(:intensifier), :quality],
+      [:word(:adjective), :word(:pairing), :quality],
+    ]
     :detail(form) => [[:relative_clause(form)], [:place], []]
 
     :predicate(:bare) => [
