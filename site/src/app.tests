@@ -51,8 +51,22 @@ test "the stars and the advice follow what's in the sponge" {
   expect tab.texts(starred) == ["why", "does", "the", "smell", "like", "custard"]
   splice(tab, "the")
   expect tab.texts(starred) == ["moon", "custard", "slugs", "lawnmower"]
-  expect tab.is_visible("Next, listen for a noun (goose) or an adjective (soggy).")
+  expect tab.is_visible("Next, listen for a noun like “goose”, or an adjective like “soggy”.")
   splice(tab, "smell")
   expect tab.count(starred) == 0
   expect tab.is_visible("Oops, this one can't be saved. Soak up anything to wring it out.")
+}
+
+test "the page fits a phone and a laptop, with the button in view" {
+  (width, height) = each((360, 640), (820, 1100), (1366, 680))
+  tab = open_game()
+  tab.resize(width, height)
+  expect not tab.overflows_horizontally(css("html"))
+  button = tab.bounding_box("Hold to soak")
+  expect button.y + button.height <= F64(height)
+}
+
+test "random clicks and reloads break nothing" {
+  set_time_limit(2m)
+  open_game().run_random_steps(60)
 }

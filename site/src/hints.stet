@@ -26,6 +26,6 @@ table Sort   | label: Str      | samples: Str {
 pub fn suggestions(sponge: Sponge) -> List<Text> {
   Sort.all.filter_map(sort => {
     sample = try sort.samples.words().list().first_where(word => fits_next(sponge, word))
-    "{sort.label} ({sample})"
+    "{sort.label} like “{sample}”"
   })
 }

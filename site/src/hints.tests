@@ -12,10 +12,10 @@ fn holding(text: Str, capacity: sponge.Capacity) -> Sponge {
 }
 
 test "suggestions agree with the subject, and mind the room that's left" {
-  expect suggestions(holding("those", 5)) == ["a noun (geese)", "an adjective (soggy)"]
-  expect suggestions(holding("those", 3)) == ["a noun (geese)"]
-  expect suggestions(holding("those geese", 3)) == ["a verb (sneeze)"]
-  expect suggestions(holding("Gran sneezed", 3)) == ["an adverb (again)"]
+  expect suggestions(holding("those", 5)) == ["a noun like “geese”", "an adjective like “soggy”"]
+  expect suggestions(holding("those", 3)) == ["a noun like “geese”"]
+  expect suggestions(holding("those geese", 3)) == ["a verb like “sneeze”"]
+  expect suggestions(holding("Gran sneezed", 3)) == ["an adverb like “again”"]
   expect suggestions(holding("those goose", 9)).is_empty()
 }
 

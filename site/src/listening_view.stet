@@ -66,7 +66,7 @@ view Advice() {
     } else if @ideas.is_empty() {
       "Oops, this one can't be saved. Soak up anything to wring it out."
     } else {
-      "Next, listen for {@ideas[..min(3, @ideas.size)].join(" or ")}."
+      "Next, listen for {@ideas[..min(3, @ideas.size)].join(", or ")}."
     }
   </p>
 }

@@ -17,11 +17,11 @@
 .by-zoe { --voice: #2a5aa8; --pale-voice: #d6e6ff }
 .by-pip { --voice: #a9520a; --pale-voice: #ffe2bd }
 
-body { background: #f6ecd8 }
+html, body { background: #f6ecd8 }
 
 .game {
   /* The width follows the window's height too, which keeps the button in view under the picture. */
-  max-width: clamp(62rem, 190vh, 100rem);
+  max-width: clamp(60rem, 240vh - 28rem, 100rem);
   margin: 0 auto;
   padding: 0.75rem 1.25rem 1.25rem;
   background: none;
@@ -41,6 +41,7 @@ h1 { margin: 0; font-size: clamp(1.45rem, 3vw, 2rem); font-style: italic; font-w
 
 .toolbar { display: flex; flex-wrap: wrap; gap: 0.25rem; align-items: center }
 .toolbar .segmented { margin-right: 0.5rem; background: #e9dcc0 }
+.toolbar .icon[aria-pressed="true"] { background: var(--paper); color: var(--ink) }
 
 .room { display: grid; grid-template-columns: minmax(0, 1fr); gap: 1rem }
 
@@ -55,12 +56,12 @@ h1 { margin: 0; font-size: clamp(1.45rem, 3vw, 2rem); font-style: italic; font-w
   min-width: 0;
   border: 3px solid var(--ink);
   border-radius: 20px;
-  background: var(--paper);
+  background: linear-gradient(var(--ink) 2rem, var(--paper) 0);
 }
 
 @media (max-width: 640px) {
   .game { padding: 0.5rem }
-  .game > header { column-gap: 0 }
+  .game > header { column-gap: 0.15rem }
   h1 { flex: 1; font-size: 1.2rem }
   .toolbar { display: contents }
   .toolbar .segmented { order: 1; width: 100%; margin: 0 }

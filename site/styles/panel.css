@@ -42,7 +42,8 @@
 }
 
 .controls { display: flex; flex: none; gap: 0.75rem; align-items: center }
-.controls button:not(.soak) { min-width: 6rem; height: 3rem }
+.controls button:not(.soak) { min-width: 6rem; height: 3rem; background: #f1e6cd }
+.soak kbd { border-color: currentcolor; color: inherit; font-size: 0.8rem }
 
 .soak {
   min-width: 14rem;

@@ -9,8 +9,9 @@
   border: 3px solid var(--ink);
   border-radius: 1.1em;
   background: white;
-  font: italic 700 3.2cqw / 1.2 var(--font-heading);
+  font: italic 700 3cqw / 1.2 var(--font-heading);
   text-align: center;
+  text-wrap: balance;
   user-select: text;
   transform-origin: 23cqw 200%;
   animation: blurt 0.45s 0.7s backwards cubic-bezier(0.3, 1.5, 0.5, 1);
@@ -60,4 +61,5 @@
 
 @media (max-width: 640px) {
   .balloon { bottom: 66%; padding: 0.4em 0.7em; font-size: 4.6cqw }
+  .sum { column-gap: 0.25rem; justify-content: center; font-size: 1.05rem }
 }
