@@ -54,7 +54,7 @@ test "the stars and the advice follow what's in the sponge" {
   expect tab.is_visible("Next, listen for a noun like “goose”, or an adjective like “soggy”.")
   splice(tab, "smell")
   expect tab.count(starred) == 0
-  expect tab.is_visible("Oops, this one can't be saved. Soak up anything to wring it out.")
+  expect tab.is_visible("Oops, this one can't be saved. Fill up with anything to wring it out.")
 }
 
 test "the page fits a phone and a laptop, with the button in view" {

@@ -12,14 +12,21 @@ pub fn fits_next(sponge: Sponge, word: Text) -> Bool {
   sponge.room() > 0 and checker.can_complete(texts(sponge.words) + [word], sponge.room() - 1)
 }
 
+pub fn is_spoiled(sponge: Sponge) -> Bool {
+  claim result == not can_be_completed(texts(sponge.words), sponge.room())
+
+  not checker.can_complete(texts(sponge.words), sponge.room())
+}
+
 table Sort   | label: Str      | samples: Str {
-  verb       | "a verb"        | "sneezes sneeze tickles tickle"
+  verb       | "a verb"        | "sneezes sneeze tickles tickle does"
   noun       | "a noun"        | "goose geese gravy"
   person     | "a name"        | "Gran"
   determiner | "a little word" | "the"
   link       | "a link"        | "who because and"
   adjective  | "an adjective"  | "soggy"
   adverb     | "an adverb"     | "again never"
+  pronoun    | "a pronoun"     | "I"
 }
 
 // The sorts of word that could come next, each with an example. There are none once it's spoiled.

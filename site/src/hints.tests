@@ -16,6 +16,8 @@ test "suggestions agree with the subject, and mind the room that's left" {
   expect suggestions(holding("those", 3)) == ["a noun like “geese”"]
   expect suggestions(holding("those geese", 3)) == ["a verb like “sneeze”"]
   expect suggestions(holding("Gran sneezed", 3)) == ["an adverb like “again”"]
+  expect suggestions(holding("why", 5)) == ["a verb like “does”"]
+  expect suggestions(holding("why am", 5)) == ["a pronoun like “I”"]
   expect suggestions(holding("those goose", 9)).is_empty()
 }
 
@@ -34,4 +36,24 @@ test "following the hints always leads to a sentence, with advice at each step" 
   }
 
   panic("the words that were needed never came")
+}
+
+const assorted_words = """
+  why who if so is am don't will I they Gran the a those that very soggy goose geese gravy be smell
+  says tickled sneezed never in and
+  """
+
+test "there's advice for every short beginning that isn't spoiled" {
+  set_time_limit(2m)
+  words = helpers.words_in(assorted_words)
+  for capacity in 4..=6 {
+    for first in words {
+      for second in words + [""] {
+        for third in words + [""] {
+          soaked = holding("{first} {second} {third}", capacity)
+          expect suggestions(soaked).is_empty() == is_spoiled(soaked)
+        }
+      }
+    }
+  }
 }

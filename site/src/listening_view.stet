@@ -55,6 +55,7 @@ view Announcer() {
 }
 
 view Advice() {
+  live is_spoiled = hints.is_spoiled(game.sponge)
   live ideas = hints.suggestions(game.sponge)
 
   <p class="advice">
@@ -63,8 +64,8 @@ view Advice() {
       if choices.has_hints { " Starred words fit next." }
     } else if not choices.has_hints {
       "There's room for {game.sponge.room()} more."
-    } else if @ideas.is_empty() {
-      "Oops, this one can't be saved. Soak up anything to wring it out."
+    } else if @is_spoiled {
+      "Oops, this one can't be saved. Fill up with anything to wring it out."
     } else {
       "Next, listen for {@ideas[..min(3, @ideas.size)].join(", or ")}."
     }
