@@ -70,3 +70,21 @@ test "random clicks and reloads break nothing" {
   set_time_limit(2m)
   open_game().run_random_steps(60)
 }
+
+test "leaving the tab lets go of the button" {
+  tab = open_game()
+  tab.key_down("space")
+  tab.hide()
+  tab.show()
+  wait(5s)
+  expect absorbed(tab).is_empty()
+}
+
+test "a finger soaks for as long as it's down" {
+  tab = open_game()
+  tab.finger_down("Hold to soak", 30, 20)
+  wait(3s)
+  tab.finger_up()
+  wait(2s)
+  expect absorbed(tab) == ["why"]
+}
