@@ -88,3 +88,12 @@ test "a finger soaks for as long as it's down" {
   wait(2s)
   expect absorbed(tab) == ["why"]
 }
+
+test "each remark has its speaker's name and color" {
+  tab = open_game()
+  wait(5s)
+  expect tab.texts(css(".name-tag")) == ["Pip", "Dad"]
+  expect tab.texts(css(".by-dad .bubble")).join(" ")
+    == "those slugs betrayed the lawnmower that sulks"
+  expect tab.count(css(".is-talking")) == 1 and tab.count(css(".by-dad.is-talking")) == 1
+}

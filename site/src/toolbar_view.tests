@@ -66,3 +66,15 @@ test "a meal plays through with the sound on" {
   expect tab.texts(css(".balloon")) == ["Why does the moon smell?"]
   expect not tab.is_disabled("On to lunch")
 }
+
+test "letting a word pass at one meal lets none pass at the next" {
+  tab = open_game()
+  tab.click("Word by word")
+  wait(3s)
+  tab.click("Let it pass")
+  wait(1s)
+  player.soak_anything(tab)
+  tab.click("On to lunch")
+  wait(5s)
+  expect passing(tab) == tab.texts(css(".bubble"))[0]
+}

@@ -79,3 +79,13 @@ test "Enter moves on, once the wringing is over" {
   tab.press("enter")
   expect tab.count(css(".blank")) == 7 and tab.is_focused("Hold to soak")
 }
+
+test "a clause inside a clause gets a second bar, which is worth more" {
+  tab = open_game()
+  player.soak_anything(tab)
+  tab.click("On to lunch")
+  splice(tab, "frogs juggled while it hopes that")
+  player.follow_the_stars(tab)
+  expect tab.texts(css(".brace")) == ["why/when +30", "", "", "", "hearsay +60", "", ""]
+  expect tab.texts(css(".term b"))[..2] == ["70", "90"]
+}
