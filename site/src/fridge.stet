@@ -27,6 +27,11 @@ pub fn Fridge.pin(edit self, note: Note) {
   claim every earlier in old @notes { @does_justice_to(earlier) }
   claim every pinned in @notes { pinned == note or old @notes.has(pinned) }
 
+  // A note only loses its place to a better one, so a tie never costs anyone a keepsake.
+  claim every place, earlier in old @notes {
+    if earlier.points >= note.points { @notes.get(place) == earlier }
+  }
+
   if @notes.find_where(other => other.text == note.text) is some(twin) {
     if @notes[twin].points >= note.points { return }
     _ = @notes.remove(twin)
@@ -45,5 +50,8 @@ spec fn Fridge.does_justice_to(self, note: Note) -> Bool {
 }
 
 pub fn Fridge.unpin(edit self, text: Str) {
+  // That note comes down, and the others stay as they were, in the same order.
+  claim @notes == old @notes.filter(note => note.text != text)
+
   if @notes.find_where(note => note.text == text) is some(at) { _ = @notes.remove(at) }
 }

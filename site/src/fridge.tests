@@ -12,3 +12,11 @@ test "the best six stay up, and the older wins a tie" {
 test "a saying that's repeated keeps its best score" {
   expect door_after([("a", 2), ("b", 3), ("a", 4), ("a", 1)]) == "a4 b3"
 }
+
+test "taking a note down leaves the others" {
+  (taken, left) = each(("a", "ab c"), ("ab", "a c"), ("c", "ab a"), ("b", "ab a c"), ("", "ab a c"))
+  var door = Fridge()
+  for text in ["ab", "a", "c"] { door.pin(Note { text, points: 5, speakers: [:pip] }) }
+  door.unpin(taken)
+  expect door.notes.map(note => note.text).join(" ") == left
+}
