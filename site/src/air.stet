@@ -32,14 +32,34 @@ pub fn Bubble.passes(self, from: Int, to: Int) -> Bool {
   @soaked_at is none and @start <= to and from <= @end
 }
 
+// The words that can still be had, since they've neither been taken nor gone by.
+pub spec fn Air.waiting(self) -> [Bubble] { waiting_at(@bubbles, @position) }
+
+pub spec fn waiting_at(bubbles: [Bubble], position: Int) -> [Bubble] {
+  bubbles.filter(bubble => bubble.soaked_at is none and bubble.end >= position)
+}
+
 // The word that's over the sponge now.
 pub fn Air.passing(self) -> Bubble? {
+  // The page lights this word up, so it has to be just what a tap would take.
+  claim match result {
+    some(bubble) => words_passing(@bubbles, @position, @position) == [bubble.word]
+    none => words_passing(@bubbles, @position, @position).is_empty()
+  }
+
   @bubbles.first_where(bubble => bubble.passes(@position, @position))
 }
 
 pub fn Air.needs_talk(self) -> Bool { @next_start <= @position + view_ahead }
 
 pub fn Air.say(edit self, remark: [Word]) {
+  // The whole remark joins the end of the talk, and nothing else changes.
+  claim (old @bubbles).is_prefix_of(@bubbles) and @position == old @position
+  claim @bubbles.size == old @bubbles.size + remark.size
+  claim every i, added in @bubbles[old @bubbles.size..] {
+    added.word == remark[i] and added.soaked_at is none and added.start >= old @next_start
+  }
+
   for i, word in remark { @add(word, begins_remark: i == 0) }
   @next_start += remark_gap
 }
@@ -53,6 +73,11 @@ fn Air.add(edit self, word: Word, begins_remark: Bool = false) {
 
 // Lets the talk go by.
 pub fn Air.drift(edit self, distance: Size) {
+  // A word can be had until its end has passed the sponge, and no longer.
+  claim @waiting() == waiting_at(old @waiting(), @position)
+  claim @position == old @position + distance and @next_start == old @next_start
+
+  proof passed_words_can_go(@bubbles, @position, @position + distance)
   @position += distance
   out_of_sight = @position - view_behind
   @bubbles.retain(bubble => bubble.end >= out_of_sight)
@@ -68,12 +93,28 @@ pub spec fn words_passing(bubbles: [Bubble], from: Int, to: Int) -> [Word] {
 pub fn Air.drift_into(edit self, edit sponge: Sponge, distance: Size) {
   // The sponge gains every word that passes, in order, until it's full. It gains nothing else.
   spec passed = words_passing(old @bubbles, old @position, old @position + distance)
-  claim sponge.words == old sponge.words + passed[..min(passed.size, old sponge.room())]
+  spec taken = min(passed.size, old sponge.room())
+  claim sponge.words == old sponge.words + passed[..taken]
   claim sponge.capacity == old sponge.capacity
+
+  // What the sponge took can't be had again. The rest can, until it has passed.
+  claim sponge.words == old sponge.words + (old @waiting())[..taken].map(bubble => bubble.word)
+  claim @waiting() == waiting_at((old @waiting())[taken..], @position)
+  claim @position == old @position + distance and @next_start == old @next_start
 
   from = @position
   to = from + distance
-  for edit bubble in @bubbles {
+  for at, edit bubble in @bubbles {
+    invariant @bubbles[at..] == (old @bubbles)[at..]
+
+    spec gained = sponge.words.size - old sponge.words.size
+
+    invariant 0 <= gained <= waiting_at((old @bubbles)[..at], from).size
+    invariant waiting_at(@bubbles[..at], from) == waiting_at((old @bubbles)[..at], from)[gained..]
+    invariant waiting_at(@bubbles[..at], from).is_empty()
+      or sponge.is_full()
+      or (every later in @bubbles[at..] { later.start > to })
+
     if bubble.passes(from, to) and not sponge.is_full() {
       sponge.absorb(bubble.word)
       bubble.soaked_at = to
@@ -81,4 +122,13 @@ pub fn Air.drift_into(edit self, edit sponge: Sponge, distance: Size) {
   }
 
   @drift(distance)
+}
+
+proof fn passed_words_can_go(bubbles: [Bubble], from: Int, to: Int) {
+  require from <= to
+  claim waiting_at(waiting_at(bubbles, from), to) == waiting_at(bubbles, to)
+  claim waiting_at(bubbles.filter(bubble => bubble.end >= to - view_behind), to)
+    == waiting_at(bubbles, to)
+
+  if bubbles.size > 0 { passed_words_can_go(bubbles[..bubbles.size - 1], from, to) }
 }

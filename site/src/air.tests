@@ -26,6 +26,14 @@ test "a word is only taken once, however often the button is pressed" {
   expect air.passing() is none
 }
 
+test "a tap catches a word from its first edge to its last, and nothing in a gap" {
+  (position, caught) = each((329, ""), (330, "the"), (400, "the"), (401, ""), (418, "goose"))
+  var air = chatter(), sponge = Sponge(4)
+  air.drift(position)
+  air.drift_into(edit sponge, 0)
+  expect sponge.words == said_by(:gran, caught)
+}
+
 test "a full sponge leaves the rest in the air" {
   var air = chatter(), sponge = Sponge(2)
   air.drift_into(edit sponge, 600)
