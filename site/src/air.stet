@@ -39,6 +39,13 @@ pub spec fn waiting_at(bubbles: [Bubble], position: Int) -> [Bubble] {
   bubbles.filter(bubble => bubble.soaked_at is none and bubble.end >= position)
 }
 
+// These words are waiting, in this order, and any after them have been said since `earlier`.
+pub spec fn Air.goes_on_with(self, left: [Bubble], earlier: Air) -> Bool {
+  left.is_prefix_of(@waiting())
+    and (every added in @waiting()[left.size..] { added.start >= earlier.next_start })
+    and @next_start >= earlier.next_start
+}
+
 // The word that's over the sponge now.
 pub fn Air.passing(self) -> Bubble? {
   // The page lights this word up, so it has to be just what a tap would take.
@@ -59,6 +66,8 @@ pub fn Air.say(edit self, remark: [Word]) {
   claim every i, added in @bubbles[old @bubbles.size..] {
     added.word == remark[i] and added.soaked_at is none and added.start >= old @next_start
   }
+
+  claim @goes_on_with(old @waiting(), old self)
 
   for i, word in remark { @add(word, begins_remark: i == 0) }
   @next_start += remark_gap

@@ -21,8 +21,16 @@ pub type Day {
   seed: u32,
 }
   claim Int(@meal) <= @sayings.size <= Int(@meal) + 1
+  claim @round.sponge.capacity == @meal.capacity
+  // The family is always ahead of the sponge, so that new words come in from out of sight.
+  claim not @round.air.needs_talk()
+  // What has been said stays said.
+  claim every method { (old @sayings).is_prefix_of(@sayings) }
 
 pub fn Day.new(seed: u32) -> Day {
+  claim result.meal == :breakfast and result.sayings.is_empty()
+  claim result.round.sponge.words.is_empty()
+
   Day { meal: :breakfast, round: round_for(:breakfast, seed), sayings: [], seed }
 }
 
@@ -40,12 +48,32 @@ pub fn Day.next_meal(self) -> Meal? { Meal.all.get(Int(@meal) + 1) }
 pub fn Day.points(self) -> Int { @sayings.sum(said => said.points()) }
 
 pub fn Day.advance(edit self, distance: Size, is_holding: Bool) {
+  // The sponge holds just what it has soaked up, until that fills it and becomes this meal's
+  // saying.
+  spec soaked = old @round.soaked_by(distance, is_holding)
+  claim if old @saying() is not none {
+    identical(self, old self)
+  } else if @saying() is some(said) {
+    soaked.size >= @meal.capacity and said.words == soaked[..@meal.capacity]
+  } else {
+    @round.sponge.words == soaked and @round.has_drifted(old @round, distance)
+  }
+
+  claim @meal == old @meal
+
   if @saying() is not none { return }
   if @round.advance(distance, is_holding) is some(wrung) { @sayings.push(wrung) }
 }
 
 // Does nothing until the sponge has been wrung, so no meal can be skipped.
 pub fn Day.serve_next_meal(edit self) {
+  claim @sayings == old @sayings
+  claim if old @saying() is none or old @meal == :midnight {
+    identical(self, old self)
+  } else {
+    Int(@meal) == Int(old @meal) + 1 and @round.sponge.words.is_empty()
+  }
+
   if @saying() is none { return }
   @meal = @next_meal() else return
   @round = round_for(@meal, @seed)
