@@ -5,6 +5,22 @@ import ./grammar { Part, Way, can_be_completed, fewest_words, fits, is_sentence,
 // A reading gives the way in which each part is said, in the order that the parts begin.
 pub type Reading = List<Way>
 
+// Saying the parts in these ways gives just these words, and each way is one of the grammar's.
+pub spec fn reads(reading: [Way], parts: [Part], words: [Text]) -> Bool {
+  decreases reading.size + words.size
+
+  if parts.is_empty() { return words.is_empty() and reading.is_empty() }
+  if parts[0] is :word(kind) {
+    return words.size > 0
+      and words_of(kind).has(words[0])
+      and reads(reading, parts[1..], words[1..])
+  }
+
+  reading.size > 0
+    and ways(parts[0]).has(reading[0])
+    and reads(reading[1..], reading[0] + parts[1..], words)
+}
+
 pub type Verdict = accepted(Reading) | rejected(at: Size)
 
 // After this word, no way of filling the sponge gave a sentence. After each earlier word, some did.
@@ -20,6 +36,7 @@ pub fn judge(words: [Text]) -> Verdict {
 
   // Whatever fits the grammar is accepted, and nothing else is.
   claim (result is :accepted(_)) == is_sentence(words)
+  claim if result is :accepted(reading) { reads(reading, [:sentence], words) }
   claim if result is :rejected(at) { is_first_dead_end(words, at) }
 
   if search([:sentence], words, 0) is some(found) { return :accepted(found.reading) }
@@ -44,6 +61,8 @@ fn search(parts: [Part], words: [Text], room: Size) -> Found? {
     some(found) => found.ending.size == room and fits(parts, words + found.ending)
     none => every ending: List<Text> { ending.size != room or not fits(parts, words + ending) }
   }
+
+  claim if result is some(found) { reads(found.reading, parts, words + found.ending) }
 
   if parts.is_empty() {
     return if words.is_empty() and room == 0 { Found {} } else { none }
