@@ -22,7 +22,7 @@ pub fn Saying.new(words: [Word], topic: Str) -> Saying {
 
   outcome: Outcome = match checker.judge(texts(words)) {
     :accepted(reading) => {
-      shape = Outline(reading)
+      shape = Outline(reading, texts(words))
       :sense(shape, Score(words, shape.clauses, topic))
     }
     :rejected(at) => :muddle(at, trouble_at(texts(words), at))
