@@ -15,7 +15,17 @@ pub data Clause { role: Role, from: Size, to: Size, depth: Size }
 
 pub fn Clause.covers(self, at: Int) -> Bool { @from <= at < @to }
 
-pub data Outline { clauses: List<Clause> = [], commas_before: List<Size> = [], stop: Text = "." }
+pub table Stop | mark: Str {
+  full_stop    | "."
+  question     | "?"
+  exclamation  | "!"
+}
+
+pub data Outline {
+  clauses: List<Clause> = [],
+  commas_before: List<Size> = [],
+  stop: Stop = :full_stop,
+}
 
 // Each of these spans words that make its kind of clause, and is one deeper for each that it's in.
 pub spec fn are_clauses_of(clauses: [Clause], words: [Text], depth: Int) -> Bool {
@@ -46,15 +56,30 @@ pub fn Outline.new(reading: Reading, words: [Text]) -> Outline {
   walk.outline
 }
 
+// A text without its commas and capitals.
+pub spec fn plain(text: [u8]) -> [u8] {
+  text.filter(byte => byte != ',').map(byte => byte.lower_ascii())
+}
+
 // Writes the words out with a capital letter and their punctuation.
 pub fn Outline.punctuate(self, words: [Text]) -> Text {
+  claim plain(result) == plain(words.join(" ")) + @stop.mark
+
   var text = ""
   for at, word in words {
+    invariant plain(text) == plain(words[..at].join(" "))
+
+    proof capital_is_plain(word)
+    prove words[..at + 1].join(" ")
+      == if at == 0 { word } else { words[..at].join(" ") + " " + word }
     if @commas_before.has(at) { text.add(",") }
+    prove plain(text) == plain(words[..at].join(" "))
+    proof plain_joins(text, word)
+    proof plain_joins(words[..at].join(" "), word)
     text.add(if at == 0 { word[..1].upper_ascii() + word[1..] } else { " {word}" })
   }
 
-  text + @stop
+  text + @stop.mark
 }
 
 table role_of(part: Part) -> Role? {
@@ -104,8 +129,8 @@ fn Walk.visit(
       return
     }
     :sentence if @at > 0 => @outline.commas_before.push(@at)
-    :question => @outline.stop = "?"
-    :command => @outline.stop = "!"
+    :question => @outline.stop = :question
+    :command => @outline.stop = :exclamation
     else => {}
   }
 

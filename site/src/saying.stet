@@ -46,6 +46,13 @@ pub fn Saying.points(self) -> Int {
 }
 
 pub fn Saying.text(self) -> Text {
+  // It has all the words, in order, and adds only commas, capitals and a mark at the end.
+  spec spoken = texts(@words).join(" ")
+  claim match @outcome {
+    :sense(shape, _) => outline.plain(result) == outline.plain(spoken) + shape.stop.mark
+    :muddle(_, _) => result == spoken + "…"
+  }
+
   match @outcome {
     :sense(shape, _) => shape.punctuate(texts(@words))
     :muddle(_, _) => texts(@words).join(" ") + "…"

@@ -51,3 +51,17 @@ proof fn crossings_join(
   clauses_join(middle.clauses_since(start), end.clauses_since(middle), middle.at, words, depth)
   prove end.clauses_since(start) == middle.clauses_since(start) + end.clauses_since(middle)
 }
+
+proof fn capital_is_plain(word: [u8]) {
+  claim if word.size > 0 { plain(word[..1].upper_ascii() + word[1..]) == plain(word) }
+
+  if word.is_empty() { return }
+  prove word == word[..1] + word[1..]
+  prove word[..1] == [word[0]]
+  prove word[..1].upper_ascii() == [word[..1].upper_ascii()[0]]
+  prove plain(word[..1].upper_ascii()) == plain(word[..1])
+}
+
+proof fn plain_joins(text: [u8], word: [u8]) {
+  claim plain(text + " " + word) == plain(text) + " " + plain(word)
+}
