@@ -53,6 +53,12 @@ pub fn can_complete(words: [Text], room: Size) -> Bool {
   search([:sentence], words, room) is not none
 }
 
+pub fn can_begin(words: [Text]) -> Bool {
+  claim result == grammar.begins_a_sentence(words)
+
+  find_ending([:sentence], words) is not none
+}
+
 data Found { reading: Reading = [], ending: List<Text> = [] }
 
 // Looks for a way to say `parts` that begins with `words` and goes on for exactly `room` more.
@@ -93,6 +99,36 @@ fn search(parts: [Part], words: [Text], room: Size) -> Found? {
     var found = search(way + rest, words, room) else continue
     found.reading.insert(0, way)
     return found
+  }
+
+  none
+}
+
+// Looks for a way to say `parts` that begins with `words`, and goes on for as long as it needs to.
+fn find_ending(parts: [Part], words: [Text]) -> List<Text>? {
+  claim match result {
+    some(ending) => fits(parts, words + ending)
+    none => every ending: List<Text> { not fits(parts, words + ending) }
+  }
+
+  if parts.is_empty() {
+    return if words.is_empty() { [] } else { none }
+  }
+
+  rest = parts[1..]
+  if parts[0] is :word(kind) {
+    if words.size > 0 {
+      return if words_of(kind).has(words[0]) { find_ending(rest, words[1..]) } else { none }
+    }
+
+    var ending = try find_ending(rest, words)
+    ending.insert(0, words_of(kind)[0])
+    return ending
+  }
+
+  // The shortest way goes first, since an ending could otherwise grow for ever.
+  for way in ways(parts[0]).sorted_by(way => way.sum(fewest_words)) {
+    if find_ending(way + rest, words) is some(ending) { return ending }
   }
 
   none

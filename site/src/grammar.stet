@@ -1,6 +1,8 @@
 // The game's grammar, as data. Each part of a sentence has a list of ways to say it.
 import ./dictionary { Form, Kind, words_of }
 
+part proofs/grammar
+
 pub type Part =
   | word(Kind)
   | sentence
@@ -163,6 +165,11 @@ pub spec fn can_be_completed(words: [Text], room: Int) -> Bool {
   any ending: List<Text> { ending.size == room and is_sentence(words + ending) }
 }
 
+// Whether some sentence begins with these words, however long it has to be.
+pub spec fn begins_a_sentence(words: [Text]) -> Bool {
+  any ending: List<Text> { is_sentence(words + ending) }
+}
+
 // This shrinks whenever the first part is replaced by a way to say it, which shows that the grammar
 // never goes round in a circle without using a word.
 pub spec fn distance_to_word(parts: [Part]) -> Int {
@@ -210,4 +217,21 @@ pub proof fn needs_its_fewest_words(parts: [Part], words: [Text]) {
 
 proof fn no_way_is_shorter(part: Part) {
   claim every way in ways(part) { way.sum(fewest_words) >= fewest_words(part) }
+}
+
+// A sentence that didn't fit the sponge was too long for it, and never too short.
+pub proof fn less_room_never_helps(words: [Text], room: Size) {
+  require room < 1 << 48
+  require not can_be_completed(words, room)
+  claim every less in 0..=room { not can_be_completed(words, less) }
+
+  if room == 0 { return }
+  prove every ending: List<Text> {
+    if ending.size == room - 1 { not is_sentence(words + ending) }
+  } by {
+    takes_an_adverb([:sentence], words + ending, words_of(:late_adverb)[0])
+    completes(words, ending + [words_of(:late_adverb)[0]])
+  }
+
+  less_room_never_helps(words, room - 1)
 }

@@ -1,12 +1,9 @@
 // What comes out when the sponge is wrung: its words, and what the grammar made of them.
 import ./checker
 import ./family { Word, texts }
-import ./grammar { is_sentence }
+import ./grammar { begins_a_sentence, can_be_completed, is_sentence }
 import ./outline { Outline }
 import ./score { Score }
-
-// No word commits a sentence to nearly this many more.
-const plenty_of_room = 8
 
 pub type Trouble = wrong_word | out_of_room
 
@@ -19,6 +16,7 @@ pub fn Saying.new(words: [Word], topic: Str) -> Saying {
   claim result.words == words
   claim (result.outcome is :sense(_, _)) == is_sentence(texts(words))
   claim if result.outcome is :muddle(at, _) { checker.is_first_dead_end(texts(words), at) }
+  claim if result.outcome is :muddle(at, trouble) { is_to_blame(trouble, texts(words), at) }
 
   outcome: Outcome = match checker.judge(texts(words)) {
     :accepted(reading) => {
@@ -31,14 +29,24 @@ pub fn Saying.new(words: [Word], topic: Str) -> Saying {
   Saying { words, outcome }
 }
 
-// The trouble was room, if a larger sponge could have gone on from that word.
-fn trouble_at(words: [Text], at: Size) -> Trouble {
-  room = words.size - at - 1
-  if checker.can_complete(words[..at + 1], room + plenty_of_room) {
-    :out_of_room
-  } else {
-    :wrong_word
+// A word is blamed if no sponge could have gone on from it, and the room if only a larger one
+// could.
+spec fn is_to_blame(trouble: Trouble, words: [Text], at: Size) -> Bool {
+  if at >= words.size { return false }
+  said = words[..at + 1]
+  match trouble {
+    :wrong_word => not begins_a_sentence(said)
+    :out_of_room => begins_a_sentence(said)
+      and (every room in 0..words.size - at { not can_be_completed(said, room) })
   }
+}
+
+fn trouble_at(words: [Text], at: Size) -> Trouble {
+  proved require checker.is_first_dead_end(words, at)
+  claim is_to_blame(result, words, at)
+
+  proof grammar.less_room_never_helps(words[..at + 1], words.size - at - 1)
+  if checker.can_begin(words[..at + 1]) { :out_of_room } else { :wrong_word }
 }
 
 pub fn Saying.points(self) -> Int {

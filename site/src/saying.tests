@@ -23,3 +23,10 @@ test "a muddle earns nothing, and says whether room was the trouble" {
   expect Saying(said_by(:dad, "Gran wept because Dad"), "cat").outcome == :muddle(2, :out_of_room)
   expect Saying(said_by(:dad, "Gran bit the"), "cat").outcome == :muddle(2, :out_of_room)
 }
+
+// Each "buttered" seems to finish a clause, until "soggy" shows that they were all adjectives.
+test "room is blamed however many more words the sentence needed" {
+  levels = each(3..=9)
+  text = "geese who ".repeat(levels) + "knew " + "buttered ".repeat(levels - 1) + "soggy peas"
+  expect Saying(said_by(:dad, text), "cat").outcome == :muddle(3 * levels, :out_of_room)
+}
