@@ -45,7 +45,11 @@ pub fn Day.saying(self) -> Saying? { @sayings.get(Int(@meal)) }
 
 pub fn Day.next_meal(self) -> Meal? { Meal.all.get(Int(@meal) + 1) }
 
-pub fn Day.points(self) -> Int { @sayings.sum(said => said.points()) }
+pub fn Day.points(self) -> Int {
+  claim result == @sayings.sum(said => said.worth())
+
+  @sayings.sum(said => said.points())
+}
 
 pub fn Day.advance(edit self, distance: Size, is_holding: Bool) {
   // The sponge holds just what it has soaked up, until that fills it and becomes this meal's
@@ -54,12 +58,14 @@ pub fn Day.advance(edit self, distance: Size, is_holding: Bool) {
   claim if old @saying() is not none {
     identical(self, old self)
   } else if @saying() is some(said) {
-    soaked.size >= @meal.capacity and said.words == soaked[..@meal.capacity]
+    soaked.size >= @meal.capacity
+      and said.words == soaked[..@meal.capacity]
+      and said.topic == @round.topic
   } else {
     @round.sponge.words == soaked and @round.has_drifted(old @round, distance)
   }
 
-  claim @meal == old @meal
+  claim @meal == old @meal and @round.topic == old @round.topic
 
   if @saying() is not none { return }
   if @round.advance(distance, is_holding) is some(wrung) { @sayings.push(wrung) }

@@ -44,6 +44,14 @@ spec fn clauses_among(parts: [Part]) -> Int { parts.count(part => role_of(part) 
 
 pub spec fn clauses_read(reading: [Way]) -> Int { reading.sum(way => clauses_among(way)) }
 
+// The words can be read with this many nested clauses, and these are all real.
+pub spec fn Outline.has_the_clauses_of(self, words: [Text]) -> Bool {
+  are_clauses_of(@clauses, words, 0)
+    and (any reading: Reading {
+      reads(reading, [:sentence], words) and clauses_read(reading) == @clauses.size
+    })
+}
+
 pub fn Outline.new(reading: Reading, words: [Text]) -> Outline {
   proved require reads(reading, [:sentence], words)
 

@@ -45,6 +45,7 @@ pub fn Round.advance(edit self, distance: Size, is_holding: Bool) -> Saying? {
   spec soaked = old @soaked_by(distance, is_holding)
   claim @sponge.capacity == old @sponge.capacity and @topic == old @topic and not @air.needs_talk()
   claim (result is not none) == (soaked.size >= @sponge.capacity)
+  claim if result is some(wrung) { wrung.topic == @topic }
   claim match result {
     some(wrung) => wrung.words == soaked[..@sponge.capacity] and @sponge.words.is_empty()
     none => @sponge.words == soaked and @has_drifted(old self, distance)

@@ -3,18 +3,25 @@ import ./checker
 import ./family { Word, texts }
 import ./grammar { begins_a_sentence, can_be_completed, is_sentence }
 import ./outline { Outline }
-import ./score { Score }
+import ./score { Score, mentions, people_quoted, total_depth }
 
 pub type Trouble = wrong_word | out_of_room
 
 pub type Outcome = sense(outline: Outline, score: Score) | muddle(at: Size, trouble: Trouble)
 
-pub type Saying { pub readonly words: List<Word>, pub readonly outcome: Outcome }
+pub type Saying {
+  pub readonly words: List<Word>,
+  pub readonly topic: Text,
+  pub readonly outcome: Outcome,
+}
+  claim @words.size > 0
+  claim if @outcome is :sense(shape, earned) { earned.is_for(@words, shape.clauses, @topic) }
 
 pub fn Saying.new(words: [Word], topic: Str) -> Saying {
   require words.size > 0
-  claim result.words == words
+  claim result.words == words and result.topic == topic
   claim (result.outcome is :sense(_, _)) == is_sentence(texts(words))
+  claim if result.outcome is :sense(shape, _) { shape.has_the_clauses_of(texts(words)) }
   claim if result.outcome is :muddle(at, _) { checker.is_first_dead_end(texts(words), at) }
   claim if result.outcome is :muddle(at, trouble) { is_to_blame(trouble, texts(words), at) }
 
@@ -26,7 +33,7 @@ pub fn Saying.new(words: [Word], topic: Str) -> Saying {
     :rejected(at) => :muddle(at, trouble_at(texts(words), at))
   }
 
-  Saying { words, outcome }
+  Saying { words, topic, outcome }
 }
 
 // A word is blamed if no sponge could have gone on from it, and the room if only a larger one
@@ -49,8 +56,31 @@ fn trouble_at(words: [Text], at: Size) -> Trouble {
   if checker.can_begin(words[..at + 1]) { :out_of_room } else { :wrong_word }
 }
 
+// What README.md says that a saying earns.
+pub spec fn Saying.worth(self) -> Int {
+  :sense(shape, _) = @outcome else return 0
+  for_topic = if mentions(@words, @topic) { 40 } else { 0 }
+  (10 * @words.size + 30 * total_depth(shape.clauses) + for_topic) * people_quoted(@words)
+}
+
 pub fn Saying.points(self) -> Int {
+  claim result == @worth()
+
+  // A sentence always earns something.
+  claim (result > 0) == (@outcome is :sense(_, _))
+
   if @outcome is :sense(_, earned) { earned.total() } else { 0 }
+}
+
+// With all else as good, quoting more people or nesting more deeply earns more.
+pub proof fn richer_sayings_earn_more(plain: Saying, rich: Saying) {
+  require rich.words.size >= plain.words.size
+  require mentions(rich.words, rich.topic) or not mentions(plain.words, plain.topic)
+  claim if plain.outcome is :sense(shallow, _) and rich.outcome is :sense(deep, _) {
+    people = people_quoted(rich.words) - people_quoted(plain.words)
+    depth = total_depth(deep.clauses) - total_depth(shallow.clauses)
+    if people >= 0 and depth >= 0 and people + depth > 0 { rich.worth() > plain.worth() }
+  }
 }
 
 pub fn Saying.text(self) -> Text {

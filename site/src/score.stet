@@ -14,7 +14,26 @@ pub data Score {
   speakers: Size,
 }
 
+pub spec fn people_quoted(words: [Word]) -> Int {
+  Speaker.all.count(speaker => any word in words { word.speaker == speaker })
+}
+
+pub spec fn mentions(words: [Word], topic: Str) -> Bool {
+  any word in words { word.text == topic }
+}
+
+pub spec fn total_depth(clauses: [Clause]) -> Int { clauses.sum(clause => clause.depth) }
+
+pub spec fn Score.is_for(self, words: [Word], clauses: [Clause], topic: Str) -> Bool {
+  @words == words.size
+    and @nesting == total_depth(clauses)
+    and @is_on_topic == mentions(words, topic)
+    and @speakers == people_quoted(words)
+}
+
 pub fn Score.new(words: [Word], clauses: [Clause], topic: Str) -> Score {
+  claim result.is_for(words, clauses, topic)
+
   Score {
     words: words.size,
     nesting: clauses.sum(clause => clause.depth),
@@ -24,6 +43,12 @@ pub fn Score.new(words: [Word], clauses: [Clause], topic: Str) -> Score {
 }
 
 pub fn speakers_of(words: [Word]) -> List<Speaker> {
+  claim every speaker: Speaker {
+    result.has(speaker) == (any word in words { word.speaker == speaker })
+  }
+
+  claim result.size == people_quoted(words)
+
   Speaker.all.filter(speaker => words.any(word => word.speaker == speaker))
 }
 
