@@ -1,0 +1,235 @@
+// The proofs take `ways` as the grammar, so only these tests can tell if it changes.
+import ./checker
+import ./helpers { words_in }
+
+// In each line, the first choice in the brackets makes a sentence, and none of the others does.
+const contrasts = """
+  honestly [Gran sneezed|]
+  if Gran sneezes [hide|]
+  [if|and|but|] Gran sneezes you must weep
+  Gran sneezed [but|] Dad wept
+  Gran sneezed [and Dad wept|and|and why is it soggy]
+  [|and] Dad wept
+  [sneeze|sneezes|sneezed] and Dad will weep
+  [don't|doesn't|must] sneeze
+  don't [sneeze|sneezes|sneezed|]
+
+  [who|why] sneezes
+  who [sneezes|sneeze|]
+  honestly who [sneezes|]
+  [why|who] does Gran sneeze
+  [why|who] do geese sneeze
+  [why|who] am I soggy
+  why [are|be] geese soggy
+  [does|do|let's] Gran sneeze
+  [do|does|let's] we sneeze
+  [do|does] I sneeze
+  does [Gran|] sneeze
+  does Gran [sneeze|sneezes|sneezed|]
+  [is|are|am|be|sneezes|] it soggy again
+  [are|is|am|be] we soggy
+  [am|is|are] I soggy
+  is [it soggy|it|soggy]
+
+  Gran [sneezes|sneeze|]
+  geese [sneeze|sneezes|]
+  geese [are|is|am|be] soggy
+  I [am|is|are|be] soggy
+  I [sneeze|sneezes|]
+  [she|her|they|I] sneezes
+  [they|them|she] sneeze
+  [this|these] is soggy
+  Gran and Dad [are|is] soggy
+  Gran [and|but|because|] Dad sneeze
+  Gran [and|but|because|] the geese are soggy
+  Gran [and|but|because|] I are soggy
+  [Gran and Dad|Gran and|and Dad|and geese|and I] sneeze
+
+  Gran wept [because Dad sneezed|because|because tickle Dad]
+  Gran [says|say|sneezes] Dad snores
+  geese [say|says] Dad snores
+  Gran says [that|which] Dad snores
+  Gran says [that Dad snores|that|that sneeze|tickle Dad]
+
+  the goose who [sneezes|sneeze|] wept
+  the geese who [sneeze|sneezes] wept
+  the geese who [are|am|be] soggy wept
+  geese who [are|is|am|be] soggy wept
+  Gran who [sneezes|sneeze] wept
+  gravy which [leaks|leak] wept
+  some gravy which [leaks|leak] wept
+  the goose [who|] sneezes wept
+  Gran bit geese which the vicar [tickles|tickle|sneezes|] again
+  Gran bit geese which nuns [tickle|tickles|] again
+  Gran bit geese which I [tickle|tickles|] again
+  Gran bit geese which [nuns|] tickled
+  Gran bit geese which [I|me] tickled
+  Gran bit geese Dad [tickles|tickle|]
+  Gran bit geese she [tickles|tickle|]
+  Gran bit geese we [tickle|tickles|]
+  Gran bit geese I [tickle|tickles|]
+  Gran bit geese [we|us|] tickled
+  Gran bit geese [I|me] tickled
+  gravy [which|] the vicar tickles leaks
+  gravy [which|] the nuns tickle leaks
+  gravy [which|] I tickle again leaks
+  gravy Dad [tickles|] leaks
+  gravy she [tickles|] leaks
+  gravy we [tickle|] leaks
+  gravy I [tickle|] leaks
+  gravy which [sneezes|] is soggy
+  Gran bit geese Dad [never|again|very] tickles
+  Gran bit geese Dad never [tickles|tickle|]
+  Gran bit geese we never [tickle|tickles]
+  Gran bit geese Dad [doesn't|don't] tickle
+  Gran bit geese we [don't|doesn't] tickle
+  Gran bit geese Dad will [tickle|tickles|tickled|sneeze|]
+
+  Gran [tickles|tickle|sneezes] Dad
+  geese [tickle|tickles] Dad
+  Gran tickled [this|these|]
+  Gran tickled [me|I|we|she] and Dad
+  Gran tickled Dad [and|but|because|] Mum
+  Gran tickled Dad and [me|]
+  Gran tickled [a|those|some|] goose
+  Gran tickled [those|a|this] geese
+  Gran tickled [some|a|those] gravy
+  gravy [leaks|leak]
+  the gravy [leaks|leak]
+  the goose [leaks|leak]
+  the goose [in|] the shed sneezed
+  geese in [the shed|] sneezed
+  soggy gravy [leaks|leak]
+  [soggy|very] geese sneeze
+  the [soggy purple goose|goose soggy|soggy] sneezed
+  the [very|never|again|and] soggy goose sneezed
+  the soggy [and|but|because] purple goose sneezed
+  Gran is soggy and [purple|]
+
+  [never|again|very] sneeze
+  never [sneeze|sneezes|sneezed|]
+  can Gran sneeze again and [weep|weeps|wept|]
+  Gran [never|again|very] sneezes
+  Gran never [sneezes|sneeze|]
+  geese never [sneeze|sneezes]
+  Gran [doesn't|don't] sneeze
+  geese [don't|doesn't] sneeze
+  Gran will [sneeze|sneezes|sneezed|]
+  Gran will sneeze and [is|are|am] soggy
+  geese will sneeze and [are|is] soggy
+  who will sneeze and [weeps|am soggy]
+  who sneezes and [weeps|weep]
+  geese sneeze and [are|is] soggy
+  Gran sneezes [but|because|] weeps
+  Gran [looks|look|sneezes|] soggy
+  geese [look|looks] soggy
+  Gran [looks|look|] like soup
+  geese [look|looks] like soup
+  Gran looks [soggy|Dad|]
+  Gran is [a goose|]
+  Gran is [in the shed|in]
+  Gran is [never|again|very] a goose
+  Gran is never [soggy|]
+  Gran sneezed [again today|never|very|Dad]
+  Gran sneezed in the shed [again|soggy]
+
+  I never [sneeze|sneezes]
+  I [don't|doesn't] sneeze
+  I sneeze and [am|are|is] soggy
+  I [say|says] Dad snores
+  I [tickle|tickles] Dad
+  I [look|looks] soggy
+  I [look|looks] like soup
+  [say|says|said] Dad snores
+  [tickle|tickles|tickled] Dad
+  [look|looks|looked] soggy
+  [look|looks|looked] like soup
+  [be|is|are] soggy
+  """
+
+fn contrast_lines() -> List<Str> { contrasts.lines().filter(line => not line.is_blank()) }
+
+// A line's words with each of its choices, beginning with the right one.
+fn choices_in(line: Str) -> List<List<Text>> {
+  (before, some(rest)) = line.cut('[') else panic("a line has brackets")
+  (choices, some(after)) = rest.cut(']') else panic("its brackets are closed")
+  choices.split('|').list().map(choice => words_in("{before}{choice}{after}"))
+}
+
+test "each sentence is accepted, and its near misses aren't" {
+  for line in contrast_lines() {
+    choices = choices_in(line)
+    expect choices.filter(words => checker.judge(words) is :accepted(_)) == choices[..1]
+  }
+}
+
+// Every part that a sentence can have.
+fn all_parts() -> List<Part> {
+  var parts: List<Part> = [:sentence], done = 0
+  while done < parts.size {
+    for part in ways(parts[done]).flatten() {
+      if not parts.has(part) { parts.push(part) }
+    }
+
+    done += 1
+  }
+
+  parts
+}
+
+test "every way has an example among the contrasts" {
+  var unused = all_parts().flat_map(part => ways(part).map(way => (part, way)))
+  for line in contrast_lines() {
+    :accepted(reading) = checker.judge(choices_in(line)[0]) else continue
+    var pending: List<Part> = [:sentence]
+    for way in reading {
+      unused.retain(other => other != (pending[0], way))
+      pending = way.filter(part => part is not :word(_)) + pending[1..]
+    }
+  }
+
+  expect unused == []
+}
+
+// How many readings say these parts in this many words, counting each kind of word as one choice.
+fn count_readings(parts: [Part], size: Int, edit known: Map<(List<Part>, Int), Int>) -> Int {
+  if parts.is_empty() {
+    return if size == 0 { 1 } else { 0 }
+  }
+
+  if parts is [:word(_)] {
+    return if size == 1 { 1 } else { 0 }
+  }
+
+  if known.get((parts, size)) is some(count) { return count }
+
+  var total = 0
+  if parts is [part] {
+    for way in ways(part) { total += count_readings(way, size, edit known) }
+  } else {
+    for first_size in 0..=size {
+      firsts = count_readings(parts[..1], first_size, edit known)
+      if firsts > 0 {
+        total += firsts * count_readings(parts[1..], size - first_size, edit known)
+      }
+    }
+  }
+
+  known[(parts, size)] = total
+  total
+}
+
+// No list of near misses is complete, so this notices any way that's added, dropped or widened. If
+// you meant to do that, add a contrast for it, and then record the new counts.
+test "the grammar is the size that it was" {
+  var known = Map<(List<Part>, Int), Int>(), counts = List<Int>()
+  for size in [1, 2, 3, 5, 14] { counts.push(count_readings([:sentence], size, edit known)) }
+  expect counts == [1, 24, 281, 15_262, 1_778_414_679_983]
+}
+
+// The search for an ending stops because of this.
+test "each part's shortest way has just its fewest words" {
+  for part in all_parts().filter(part => part is not :word(_)) {
+    expect ways(part).map(way => way.sum(fewest_words)).min() == fewest_words(part)
+  }
+}
