@@ -2,6 +2,8 @@ import widgets/shortcuts { Command }
 import widgets/toasts
 import widgets/tooltips
 import ./day_view { DayReview, Scoreboard }
+import ./fridge { Fridge }
+import ./keepsakes
 import ./fridge_view { FridgeDoor }
 import ./game
 import ./help_view { Help }
@@ -9,6 +11,10 @@ import ./listening_view { Listening }
 import ./stage_view { Stage }
 import ./toolbar_view { Toolbar }
 import ./verdict_view { Verdict }
+
+// No handler pins or unpins a note, except by way of these.
+claim never uses Fridge.pin except [keepsakes.offer, keepsakes.take_down]
+claim never uses Fridge.unpin except [keepsakes.take_down]
 
 type Shortcut = pause | let_pass | help
 

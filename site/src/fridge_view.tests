@@ -1,4 +1,6 @@
+import json
 import test_tabs { BrowserTab, css, wait }
+import ./fridge { Fridge }
 import ./player { open_game, splice }
 
 with test_tabs
@@ -52,4 +54,38 @@ test "a damaged save leaves an empty fridge that still works" {
   tab.store(:local, "fridge", `{"notes": 7}`)
   splice(tab, "why does the moon smell")
   expect pinned(tab) == ["Why does the moon smell?"]
+}
+
+// Saves a fridge with a note for each of these scores. They say "Note 1.", "Note 2." and so on.
+fn stock_fridge(tab: BrowserTab, scores: [Int]) {
+  var door = Fridge()
+  for i, points in scores {
+    door.pin(Note { text: "Note {i + 1}.", points, speakers: [:zoe] })
+  }
+
+  tab.store(:local, "fridge", json.encode(door))
+}
+
+test "only the chosen note comes down, and it stays down after a reload" {
+  tab = open_game()
+  stock_fridge(tab, [90, 90, 90])
+  tab.press_in("Take down “Note 2.”", "space")
+  tab.reload()
+  expect pinned(tab) == ["Note 1.", "Note 3."]
+}
+
+test "a full fridge takes a saying only if it beats the worst there, and the verdict says so" {
+  (worst, last, is_pinned) = each((40, "Why does the moon smell?", true), (50, "Note 6.", false))
+  tab = open_game()
+  stock_fridge(tab, [900, 800, 700, 600, 500, worst])
+  splice(tab, "why does the moon smell")
+  expect pinned(tab) == ["Note 1.", "Note 2.", "Note 3.", "Note 4.", "Note 5.", last]
+  expect tab.is_visible("Pinned to the fridge") == is_pinned
+}
+
+test "a note has a dot for each person that it quotes" {
+  tab = open_game()
+  splice(tab, "custard hears the vicar ducked")
+  expect ["Gran", "Mum", "Dad", "Zoe", "Pip"].map(name => tab.count(css(".dot[aria-label={name}]")))
+    == [1, 1, 0, 0, 1]
 }

@@ -14,6 +14,9 @@ pub live best_day = @record.value
 pub fn record_day(points: Int) { @record.change(it => it = max(it, points)) }
 
 pub fn note_for(said: Saying) -> Note {
+  claim result.text == said.text() and result.points == said.worth()
+  claim result.speakers == score.speakers_of(said.words)
+
   Note { text: said.text(), points: said.points(), speakers: score.speakers_of(said.words) }
 }
 
