@@ -89,6 +89,28 @@ test "a finger soaks for as long as it's down" {
   expect absorbed(tab) == ["why"]
 }
 
+test "a touch that the browser cancels lets go of the button" {
+  tab = open_game()
+  tab.finger_down("Hold to soak", 30, 20)
+  expect tab.attribute("Hold to soak", "aria-pressed") == "true"
+  tab.cancel_touch()
+  wait(4s)
+  expect absorbed(tab).is_empty()
+}
+
+test "on a machine that stalls, every word still has its moment over the sponge" {
+  tab = open_game()
+  tab.click("Frantic")
+  tab.set_frame_rate(1)
+  var seen = List<Text>()
+  while seen.size < 7 {
+    wait(1s)
+    if player.passing(tab) is some(word) and seen.last() != word { seen.push(word) }
+  }
+
+  expect seen.join(" ") == "why does the moon smell like custard"
+}
+
 test "each remark has its speaker's name and color" {
   tab = open_game()
   wait(5s)

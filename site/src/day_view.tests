@@ -11,17 +11,24 @@ test "a whole day is added up, reviewed and remembered" {
   tab.click("On to lunch")
   splice(tab, "the gigantic frogs juggled the whisk once")
   wait(2s)
+  var sayings: List<Text> = [
+    "Custard hears the vicar ducked.",
+    "The gigantic frogs juggled the whisk once.",
+  ]
   for (meal, bad_start) in [("tea", "my hid"), ("dinner", "them"), ("midnight snack", "which")] {
     tab.click("On to {meal}")
     splice(tab, bad_start)
     soak_anything(tab)
+    sayings.push(player.absorbed(tab).join(" ") + "…")
+    expect tab.texts(css(".balloon")).first() == sayings.last()
   }
 
   expect tab.texts(css(".scoreboard b")) == ["360", "280", "0", "0", "0", "640"]
   expect tab.texts(css("[aria-current=step] span")) == ["Midnight snack"]
   tab.click("Review the day")
   expect tab.texts(css(".review li b")) == ["360", "280", "0", "0", "0"]
-  expect tab.texts(css(".review q"))[0] == "Custard hears the vicar ducked."
+  expect tab.texts(css(".review q")) == sayings
+  expect tab.texts(css(".review .muddled small")) == ["Tea", "Dinner", "Midnight snack"]
   expect tab.is_visible("640 points: Promising Scourer") and tab.is_visible("Your best day yet")
   tab.press("escape")
   tab.click("Review the day")
@@ -31,4 +38,12 @@ test "a whole day is added up, reviewed and remembered" {
   soak_anything(tab)
   tab.reload()
   expect tab.is_visible("Best day: 640")
+}
+
+test "each rank begins at its own score" {
+  expect [0, 499].all(points => rank(points) == "Damp Dishcloth")
+  expect [500, 1499].all(points => rank(points) == "Promising Scourer")
+  expect [1500, 2999].all(points => rank(points) == "Kitchen Gossip")
+  expect [3000, 4999].all(points => rank(points) == "Sage of the Sink")
+  expect rank(5000) == "Porous Laureate"
 }

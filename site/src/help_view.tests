@@ -22,6 +22,15 @@ test "opening the help lets go of the button, and the talk waits" with test_tabs
   expect passing(tab) == "why"
 }
 
+test "Space soaks nothing while the help is open" with test_tabs {
+  tab = open_game()
+  wait(3s)
+  tab.press("?")
+  tab.press("space")
+  tab.click("Back to the sink")
+  expect passing(tab) == "why" and player.absorbed(tab).is_empty()
+}
+
 test "Space soaks again after the help is closed" with test_tabs {
   tab = open_game()
   wait(3s)
