@@ -36,8 +36,8 @@ const contrasts = """
   geese [are|is|am|be] soggy
   I [am|is|are|be] soggy
   I [sneeze|sneezes|]
-  [she|her|they|I] sneezes
-  [they|them|she] sneeze
+  [she|her|him|me|us|them|we|you|they|I] sneezes
+  [they|them|us|me|him|her|she|he|it] sneeze
   [this|these] is soggy
   Gran and Dad [are|is] soggy
   Gran [and|but|because|] Dad sneeze
@@ -88,12 +88,12 @@ const contrasts = """
   Gran [tickles|tickle|sneezes] Dad
   geese [tickle|tickles] Dad
   Gran tickled [this|these|]
-  Gran tickled [me|I|we|she] and Dad
+  Gran tickled [me|I|we|they|she|he] and Dad
   Gran tickled Dad [and|but|because|] Mum
   Gran tickled Dad and [me|]
   Gran tickled [a|those|some|] goose
-  Gran tickled [those|a|this] geese
-  Gran tickled [some|a|those] gravy
+  Gran tickled [those|a|this|that|every|another] geese
+  Gran tickled [some|a|every|another|these|those|eleven] gravy
   gravy [leaks|leak]
   the gravy [leaks|leak]
   the goose [leaks|leak]
@@ -189,6 +189,27 @@ test "every way has an example among the contrasts" {
   }
 
   expect unused == []
+}
+
+// A word that's listed under the wrong kind would loosen the grammar as much as a wrong way.
+test "of all the game's words, just these fill each blank" {
+  (frame, expected) = each(
+    ("_ am soggy", "I"),
+    ("_ goose sneezes", "a another every her his my our that the this your"),
+    ("_ am I soggy", "anyway apparently frankly honestly how please so well when why"),
+    ("why _ I soggy", "am was"),
+    ("why _ she soggy", "is isn't was"),
+    ("why _ we soggy", "are aren't were"),
+    ("why _ she sneeze", "can can't did didn't does doesn't might must should will won't"),
+    ("why _ we sneeze", "can can't did didn't do don't might must should will won't"),
+    ("why _ I sneeze", "can can't did didn't do don't might must should will won't"),
+    ("I wept _ I wept", "and because but if so unless until when while"),
+    ("I wept _ me", "behind for in like near on under with without"),
+  )
+  vocabulary = all_parts().flat_map(part => if part is :word(kind) { words_of(kind) } else { [] })
+  fitting =
+    Set.of(vocabulary.filter(word => checker.can_complete(words_in(frame.replace("_", word)), 0)))
+  expect fitting == Set.of(words_in(expected))
 }
 
 // How many readings say these parts in this many words, counting each kind of word as one choice.

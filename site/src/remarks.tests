@@ -10,6 +10,16 @@ test "the family only speaks in sentences that the sponge would accept" (
   expect remark.all(word => word.speaker == speaker and word.text != speaker.title)
 }
 
+test "every pattern is a sentence, with each word that can go in each of its blanks" {
+  speaker = each(Speaker.all)
+  for pattern in shared_patterns.lines() + own_patterns(speaker).lines() {
+    blanks = pattern.words().list().map(piece => fillings(piece, speaker, "cat"))
+    for turn in 0..(blanks.map(choices => choices.size).max() else 0) {
+      expect checker.judge(blanks.map(choices => choices[turn % choices.size])) is :accepted(_)
+    }
+  }
+}
+
 test "everyone's pet words are in the dictionary" {
   for speaker in Speaker.all {
     expect pet_nouns(speaker).words().all(word => words_of(:noun).has(word))
