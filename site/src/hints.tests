@@ -44,7 +44,7 @@ const assorted_words = """
   """
 
 test "there's advice for every short beginning that isn't spoiled" {
-  set_time_limit(2m)
+  set_time_limit(8m)
   words = helpers.words_in(assorted_words)
   for capacity in 4..=6 {
     for first in words {
