@@ -3,10 +3,10 @@ import widgets/toasts
 import widgets/tooltips
 import ./day_view { DayReview, Scoreboard }
 import ./fridge { Fridge }
-import ./keepsakes
 import ./fridge_view { FridgeDoor }
 import ./game
 import ./help_view { Help }
+import ./keepsakes
 import ./listening_view { Listening }
 import ./stage_view { Stage }
 import ./toolbar_view { Toolbar }

@@ -229,8 +229,11 @@ pub proof fn less_room_never_helps(words: [Text], room: Size) {
   prove every ending: List<Text> {
     if ending.size == room - 1 { not is_sentence(words + ending) }
   } by {
-    takes_an_adverb([:sentence], words + ending, words_of(:late_adverb)[0])
-    completes(words, ending + [words_of(:late_adverb)[0]])
+    adverb = words_of(:late_adverb)[0]
+    takes_an_adverb([:sentence], words + ending, adverb)
+    prove adverb.size <= Size.max_items()
+    prove every word in ending { word.size <= Size.max_items() }
+    completes(words, ending + [adverb])
   }
 
   less_room_never_helps(words, room - 1)

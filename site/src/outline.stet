@@ -151,7 +151,6 @@ fn Walk.visit(
   @outline.clauses[index].to = @at
   proof grammar.needs_its_fewest_words([part], words[opened.at..@at])
   proof clause_encloses(@outline.clauses[index], inner, words, depth)
-  prove @clauses_since(old self) == [@outline.clauses[index]] + inner
 }
 
 fn Walk.visit_inside(
@@ -176,9 +175,7 @@ fn Walk.visit_inside(
     invariant @is_before(way[i..] + rest, words) and @has_crossed(way[..i], start, depth, words)
 
     spec before = self
-    prove way[i..] + rest == [part] + (way[i + 1..] + rest)
     @visit(part, depth, proof_only(way[i + 1..] + rest), words)
     proof crossings_join(start, before, self, way[..i], [part], depth, words)
-    prove way[..i] + [part] == way[..i + 1]
   }
 }

@@ -63,8 +63,6 @@ fn Round.keep_talking(edit self) {
   claim @air.position == old @air.position and @air.goes_on_with(old @air.waiting(), old @air)
 
   while @air.needs_talk() {
-    invariant @air.position == old @air.position and @air.goes_on_with(old @air.waiting(), old @air)
-
     if @waiting_to_speak.is_empty() {
       @waiting_to_speak = @rng.sample(Speaker.all, Speaker.all.size)
     }

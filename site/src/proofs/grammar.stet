@@ -50,7 +50,6 @@ proof fn takes_an_adverb(parts: [Part], words: [Text], adverb: Text) {
   }
 
   if parts[0] == :trimmings and words.is_empty() {
-    prove fits([Part.word(:late_adverb)] + parts, [adverb])
     prove ways(:trimmings)[0] + parts[1..] == [Part.word(:late_adverb)] + parts
     return
   }
@@ -65,6 +64,7 @@ proof fn takes_an_adverb(parts: [Part], words: [Text], adverb: Text) {
 }
 
 proof fn completes(words: [Text], ending: [Text]) {
-  require ending.size < 1 << 48
+  require ending.size <= Size.max_items()
+  require every word in ending { word.size <= Size.max_items() }
   claim if is_sentence(words + ending) { can_be_completed(words, ending.size) }
 }

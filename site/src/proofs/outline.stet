@@ -6,7 +6,6 @@ proof fn fits_join(first: [Part], said: [Text], second: [Part], more: [Text]) {
   decreases (said.size, grammar.distance_to_word(first))
 
   if first.is_empty() { return }
-  prove (first + second)[1..] == first[1..] + second
   if first[0] is :word(_) {
     if said.size > 0 { fits_join(first[1..], said[1..], second, more) }
     return
@@ -47,19 +46,11 @@ proof fn crossings_join(
   claim end.has_crossed(first + second, start, depth, words)
 
   fits_join(first, words[start.at..middle.at], second, words[middle.at..end.at])
-  prove words[start.at..middle.at] + words[middle.at..end.at] == words[start.at..end.at]
   clauses_join(middle.clauses_since(start), end.clauses_since(middle), middle.at, words, depth)
-  prove end.clauses_since(start) == middle.clauses_since(start) + end.clauses_since(middle)
 }
 
 proof fn capital_is_plain(word: [u8]) {
   claim if word.size > 0 { plain(word[..1].upper_ascii() + word[1..]) == plain(word) }
-
-  if word.is_empty() { return }
-  prove word == word[..1] + word[1..]
-  prove word[..1] == [word[0]]
-  prove word[..1].upper_ascii() == [word[..1].upper_ascii()[0]]
-  prove plain(word[..1].upper_ascii()) == plain(word[..1])
 }
 
 proof fn plain_joins(text: [u8], word: [u8]) {
