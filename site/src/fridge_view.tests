@@ -89,3 +89,12 @@ test "a note has a dot for each person that it quotes" {
   expect ["Gran", "Mum", "Dad", "Zoe", "Pip"].map(name => tab.count(css(".dot[aria-label={name}]")))
     == [1, 1, 0, 0, 1]
 }
+
+test "a save that has a saying twice, or its notes out of order, isn't shown" {
+  (text, points, count) = each(("B.", 5, 2), ("A.", 5, 0), ("B.", 6, 0))
+  notes = [Note { text: "A.", points: 5, speakers: [] }, Note { text, points, speakers: [] }]
+  tab = open_game()
+  tab.store(:local, "fridge", `{"notes": ` + json.encode(notes) + "}")
+  tab.reload()
+  expect pinned(tab).size == count
+}
