@@ -29,31 +29,63 @@ word or the room.
 
 ## The rules, and how they're checked
 
-These are proved:
+The proofs are about the values that the page keeps and draws from. They don't cover what's drawn, or
+show that a call ends without a panic.
 
-- **The sponge returns exactly the words it absorbed, in order.** While it's held, it gains each word
-  that passes and nothing else. Otherwise it gains nothing. It wrings itself out exactly when it's
-  full (sponge.stet, air.stet, round.stet).
-- **Whatever fits the grammar is accepted, and nothing else is** (checker.stet, saying.stet). "Fits"
-  is defined in grammar.stet, apart from the search that decides it.
-- **A rejected sentence is marked at the first word where it could no longer be completed.** After
-  that word, no choice of the game's words could fill the sponge with a sentence. After each earlier
-  word, some choice could (checker.stet, saying.stet).
-- The hints call a word fitting, or a sentence spoiled, by that same rule (hints.stet).
-- With all else equal, more speakers or more nesting gives a higher score (score.stet).
-- The fridge has at most six sayings, best first, and none twice. Pinning only turns a saying away,
-  or pushes one off, if it's already up with as many points or six others are as good (fridge.stet).
+**The sponge returns exactly the words it absorbed, in order** (day.stet, air.stet, saying.stet).
 
-These are only tested:
+- Proved: While it's held, it gains each word that passes and nothing else. Otherwise it gains
+  nothing. Exactly when it's full, its words become that meal's saying, which then stays as it is all
+  day. Each meal begins with an empty sponge.
+- Proved: Until the sponge is full, a word stays in the air until it has passed or been taken, and
+  can't be taken twice. A tap takes just the word that the air reports as passing.
+- Proved: A saying's text, which the speech bubble, the review and the fridge use, is its words in
+  order, but for commas, capitals and a mark at the end.
+- Only tested: That keys, pointers and fingers hold and let go, and how far the talk moves in a frame.
+  Where the commas and the capital go, and which mark ends a sentence.
 
-- That the grammar resembles English. It's small, and rejects some good sentences, such as "Gran
-  knows who sneezed".
-- That the family's own remarks fit the grammar, and that everyone gets a turn.
-- That a word stays in the air until it has passed, and can only be taken once.
-- Counting a sentence's speakers, finding its clauses, and punctuating it. If it can be read in
+**Whatever fits the grammar is accepted, and nothing else is** (checker.stet, saying.stet).
+
+- Proved: Just that. "Fits" is defined in grammar.stet, apart from the search that decides it.
+- Only tested: The grammar and the dictionary themselves, which the proofs take as given. In
+  grammar.tests, every way of saying something has to be used by an example, which comes with near
+  misses. A count of the grammar's readings notices a way that's added or dropped. The grammar is
+  small, and rejects some good English, such as "Gran knows who sneezed".
+
+**A rejected sentence is marked at the first word where it could no longer be completed**
+(checker.stet, saying.stet, hints.stet).
+
+- Proved: After that word, no choice of the game's words could fill the sponge with a sentence. After
+  each earlier word, some choice could.
+- Proved: The word is blamed just when no sentence of any length could go on from it. When the room is
+  blamed, a longer sentence could, and no shorter one.
+- Proved: The hints call a word fitting, or a sentence spoiled, by the same rule as the mark.
+- Only tested: The explanation's wording, and that the advice always has something to suggest.
+
+**Joining speakers and nesting clauses earn more** (saying.stet, score.stet, outline.stet).
+
+- Proved: A sentence's points are the sum given above, worked out from its own words, speakers and
+  clauses, and its meal's topic. A muddle earns nothing, and a day earns what its sayings do. With all
+  else as good, more speakers or more nesting gives a higher score.
+- Proved: The clauses come from a real reading of those words, and there are as many as it has. Each
+  spans words that make its kind of clause, and is one deeper for each clause that it's inside.
+- Only tested: Which parts of the grammar count as nested clauses. If a sentence can be read in
   several ways, the first reading that's found is scored, which may not be the richest.
-- Everything on the page: that keys, pointers and fingers hold and let go, that the right words, mark,
-  stars and figures are shown, and that the fridge is saved.
+
+**The best sayings are pinned to the fridge** (fridge.stet, keepsakes.stet, app.stet).
+
+- Proved: The fridge has at most six sayings, best first, and none twice. Pinning only turns a saying
+  away, or pushes one off, if it's already up with as many points or six others are as good. A tie
+  never displaces a note. Taking a note down leaves all the others as they were.
+- Proved: The note that's made for a saying has its text, points and speakers. The page only pins and
+  unpins by way of `offer` and `take_down`.
+- Checked as the page runs: That a saved fridge has at most six notes, in order, and none twice. One
+  that doesn't is treated as empty.
+- Only tested: That each sentence is offered to the fridge and no muddle is, that a note's button
+  takes down that note, Undo, and that the fridge and the best day are saved.
+
+It's also only tested that the family's own remarks fit the grammar, that everyone gets a turn, and
+that the page shows the right words, mark, stars and figures.
 
 Sound is only tested not to break the game. Nobody has listened to it, or tried a screen reader.
 
@@ -61,6 +93,7 @@ Sound is only tested not to break the game. Nobody has listened to it, or tried 
 
 It's in site/src. The state is in game.stet, keepsakes.stet and choices.stet, and the views are in
 app.stet and the files that end in `_view`. The rest, but for sounds.stet, are rules with no state.
+The longer lemmas are in site/src/proofs.
 
 The page uses Stet's look, icons, dialog, toasts, tooltips and shortcuts. Space is handled by hand,
 since a shortcut can't be held. The fridge doesn't use extra/sortable, since its order is by score.
