@@ -78,3 +78,20 @@ test "letting a word pass at one meal lets none pass at the next" {
   wait(5s)
   expect passing(tab) == tab.texts(css(".bubble"))[0]
 }
+
+test "a word that waits doesn't tremble" {
+  tab = open_game()
+  tab.click("Word by word")
+  wait(5s)
+  tab.set_frame_rate(60)
+  word = css("g:has(> .passing)")
+  place = tab.attribute(word, "transform")
+  always(() => tab.attribute(word, "transform") == place, () => wait(1s))
+}
+
+test "the key that lets a word pass doesn't end a pause at other paces" {
+  tab = open_game()
+  tab.press("p")
+  tab.press("right")
+  expect tab.is_visible("Resume")
+}
