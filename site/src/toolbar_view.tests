@@ -1,4 +1,4 @@
-import test_tabs { css, open_tab, wait }
+import test_tabs { BrowserTab, css, open_tab, wait }
 import ./player { absorbed, open_game, passing, splice }
 
 with test_tabs
@@ -79,14 +79,18 @@ test "letting a word pass at one meal lets none pass at the next" {
   expect passing(tab) == tab.texts(css(".bubble"))[0]
 }
 
+fn expect_stillness(tab: BrowserTab, steps: fn()) {
+  word = css("g:has(> .passing)")
+  place = tab.attribute(word, "transform")
+  always(() => tab.attribute(word, "transform") == place, steps)
+}
+
 test "a word that waits doesn't tremble" {
   tab = open_game()
   tab.click("Word by word")
   wait(5s)
   tab.set_frame_rate(60)
-  word = css("g:has(> .passing)")
-  place = tab.attribute(word, "transform")
-  always(() => tab.attribute(word, "transform") == place, () => wait(1s))
+  expect_stillness(tab, () => wait(1s))
 }
 
 test "the key that lets a word pass doesn't end a pause at other paces" {
@@ -94,4 +98,25 @@ test "the key that lets a word pass doesn't end a pause at other paces" {
   tab.press("p")
   tab.press("right")
   expect tab.is_visible("Resume")
+}
+
+test "at any pace and frame rate, talk that has stopped stays still until it's told to go on" {
+  pace = each(Pace.all)
+  tab = open_game()
+  tab.click("Word by word")
+  wait(5s)
+  tab.click(pace.title)
+  var idle_keys: List<Text> = ["left", "up", "down", "escape", "tab", "a"]
+  if pace != :word_by_word {
+    tab.press("p")
+    idle_keys.push("right")
+  }
+
+  tab.set_frame_rate(each(24, 60, 144))
+  expect_stillness(tab, () => {
+    for key in idle_keys {
+      tab.press(key)
+      wait(200ms)
+    }
+  })
 }
