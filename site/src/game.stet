@@ -49,6 +49,7 @@ pub fn open_help() {
 pub fn close_help() { @is_reading_help = false }
 
 pub fn let_word_pass() {
+  if choices.pace != :word_by_word { return }
   @is_paused = false
   @waved_past = @passing?.start
 }
@@ -105,8 +106,11 @@ task drift {
     seconds = min(now - last_frame, 100.0) / 1000.0
     last_frame = now
     distance = @spare_distance + choices.pace.units_per_second * seconds
-    @spare_distance = distance - distance.floor()
-    advance(allowed(distance.floor().to_int() else 0))
+    whole = distance.floor().to_int() else panic("a frame's distance is small")
+
+    // The spare part is drawn too, so there's none if the talk can't go on to the next unit.
+    @spare_distance = if allowed(whole + 1) > whole { distance - distance.floor() } else { 0.0 }
+    advance(allowed(whole))
   }
 }
 
