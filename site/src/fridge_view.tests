@@ -98,3 +98,11 @@ test "a save that has a saying twice, or its notes out of order, isn't shown" {
   tab.reload()
   expect pinned(tab).size == count
 }
+
+test "the keyboard can find out who a note quotes" {
+  tab = open_game()
+  splice(tab, "custard hears the vicar ducked")
+  tab.press_in("Copy “Custard hears the vicar ducked.”", "shift+tab")
+  wait(1s)
+  expect tab.texts(test_tabs.role(:tooltip)) == ["Gran, Mum, Pip"]
+}
