@@ -119,3 +119,18 @@ test "each remark has its speaker's name and color" {
     == "those slugs betrayed the lawnmower that sulks"
   expect tab.count(css(".is-talking")) == 1 and tab.count(css(".by-dad.is-talking")) == 1
 }
+
+test "whatever has a tooltip can be tabbed to" {
+  tab = open_game()
+  always(
+    () => tab.count(css("[data-tip]"))
+      == tab.count(css("button[data-tip], [data-tip][tabindex='0']")),
+    () => {
+      tab.click("Word by word")
+      tab.click("How to play")
+      tab.click("Back to the sink")
+      player.soak_anything(tab)
+    },
+  )
+  expect tab.count(css(".note [data-tip]")) > 0
+}
