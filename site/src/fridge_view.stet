@@ -45,14 +45,17 @@ view PinnedNote(note: Note, is_latest: Bool) {
     <blockquote>{note.text}</blockquote>
     <footer>
       <b>{note.points.with_commas()}</b>
-      for speaker in note.speakers {
-        <span
-          class="dot by-{speaker.name}"
-          role="img"
-          aria-label={speaker.title}
-          data-tip={speaker.title}
-        ></span>
-      }
+      <span
+        class="quoted"
+        role="group"
+        aria-label="Quoted"
+        tabindex="0"
+        data-tip={note.speakers.map(speaker => speaker.title).join(", ")}
+      >
+        for speaker in note.speakers {
+          <span class="dot by-{speaker.name}" role="img" aria-label={speaker.title}></span>
+        }
+      </span>
       <button
         class="ghost icon small"
         aria-label="Copy “{note.text}”"

@@ -58,6 +58,7 @@
 .note footer b { margin-right: 0.25rem }
 .note button { color: var(--faint-ink) }
 .note button:first-of-type { margin-left: auto }
+.quoted { display: flex; gap: 3px; padding-block: 0.3rem; border-radius: 0.3rem }
 .dot { width: 0.65rem; height: 0.65rem; border-radius: 50%; background: var(--voice) }
 
 .magnet {
