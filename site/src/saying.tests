@@ -30,3 +30,8 @@ test "room is blamed however many more words the sentence needed" {
   text = "geese who ".repeat(levels) + "knew " + "buttered ".repeat(levels - 1) + "soggy peas"
   expect Saying(said_by(:dad, text), "cat").outcome == :muddle(3 * levels, :out_of_room)
 }
+
+// This can also be read as "geese, like Gran who knows Dad, sneezed".
+test "a clause inside a clause is paid for, even if the words have a flatter reading" {
+  expect Saying(said_by(:zoe, "geese like Gran who knows Dad sneezed"), "cat").points() == 160
+}
