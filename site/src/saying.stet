@@ -1,5 +1,5 @@
 // What comes out when the sponge is wrung: its words, and what the grammar made of them.
-import ./checker
+import ./checker { Reading, reads }
 import ./family { Word, texts }
 import ./grammar { begins_a_sentence, can_be_completed, is_sentence }
 import ./outline { Outline }
@@ -22,6 +22,7 @@ pub fn Saying.new(words: [Word], topic: Str) -> Saying {
   claim result.words == words and result.topic == topic
   claim (result.outcome is :sense(_, _)) == is_sentence(texts(words))
   claim if result.outcome is :sense(shape, _) { shape.has_the_clauses_of(texts(words)) }
+  claim if result.outcome is :sense(shape, _) { is_richest(shape, texts(words)) }
   claim if result.outcome is :muddle(at, _) { checker.is_first_dead_end(texts(words), at) }
   claim if result.outcome is :muddle(at, trouble) { is_to_blame(trouble, texts(words), at) }
 
@@ -34,6 +35,18 @@ pub fn Saying.new(words: [Word], topic: Str) -> Saying {
   }
 
   Saying { words, topic, outcome }
+}
+
+// This is the outline of one reading of the words, and no other reading nests more.
+spec fn is_richest(shape: Outline, words: [Text]) -> Bool {
+  (any reading: Reading {
+    reads(reading, [:sentence], words) and shape == Outline(reading, words)
+  })
+    and (every other: Reading {
+      if reads(other, [:sentence], words) {
+        total_depth(Outline(other, words).clauses) <= total_depth(shape.clauses)
+      }
+    })
 }
 
 // A word is blamed if no sponge could have gone on from it, and the room if only a larger one
