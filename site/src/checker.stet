@@ -21,7 +21,15 @@ pub spec fn reads(reading: [Way], parts: [Part], words: [Text]) -> Bool {
     and reads(reading[1..], reading[0] + parts[1..], words)
 }
 
-pub type Verdict = accepted(Reading) | rejected(at: Size)
+// Each of these reads the words, and no reading is left out.
+pub spec fn are_the_readings(readings: [Reading], parts: [Part], words: [Text]) -> Bool {
+  (every reading in readings { reads(reading, parts, words) })
+    and (every reading: Reading {
+      if reads(reading, parts, words) { readings.has(reading) }
+    })
+}
+
+pub type Verdict = accepted(List<Reading>) | rejected(at: Size)
 
 // After this word, no way of filling the sponge gave a sentence. After each earlier word, some did.
 pub spec fn is_first_dead_end(words: [Text], at: Size) -> Bool {
@@ -36,10 +44,14 @@ pub fn judge(words: [Text]) -> Verdict {
 
   // Whatever fits the grammar is accepted, and nothing else is.
   claim (result is :accepted(_)) == is_sentence(words)
-  claim if result is :accepted(reading) { reads(reading, [:sentence], words) }
+  claim if result is :accepted(readings) {
+    readings.size > 0 and are_the_readings(readings, [:sentence], words)
+  }
+
   claim if result is :rejected(at) { is_first_dead_end(words, at) }
 
-  if search([:sentence], words, 0) is some(found) { return :accepted(found.reading) }
+  readings = readings_of([:sentence], words)
+  if readings.size > 0 { return :accepted(readings) }
   for at in 0..words.size - 1 {
     if not can_complete(words[..at + 1], words.size - at - 1) { return :rejected(at) }
   }
@@ -59,19 +71,84 @@ pub fn can_begin(words: [Text]) -> Bool {
   find_ending([:sentence], words) is not none
 }
 
-data Found { reading: Reading = [], ending: List<Text> = [] }
+fn readings_of(parts: [Part], words: [Text]) -> List<Reading> {
+  claim (result.size > 0) == fits(parts, words)
+  claim every reading in result { reads(reading, parts, words) }
+  claim every reading: Reading {
+    if reads(reading, parts, words) { result.has(reading) }
+  }
+
+  if parts.is_empty() {
+    return if words.is_empty() { [[]] } else { [] }
+  }
+
+  rest = parts[1..]
+  if parts[0] is :word(kind) {
+    is_said = words.size > 0 and words_of(kind).has(words[0])
+    return if is_said { readings_of(rest, words[1..]) } else { [] }
+  }
+
+  // Without this shortcut, a muddle with many clauses would try phrases that it has no words for.
+  if parts.sum(fewest_words) > words.size {
+    proof grammar.needs_its_fewest_words(parts, words)
+    prove every reading: Reading { not reads(reading, parts, words) } by {
+      what_reads_fits(reading, parts, words)
+    }
+
+    return []
+  }
+
+  var readings = List<Reading>()
+  choices = ways(parts[0])
+  for at, way in choices {
+    invariant (readings.size > 0) == (any tried in choices[..at] { fits(tried + rest, words) })
+    invariant every reading in readings { reads(reading, parts, words) }
+    invariant every reading: Reading {
+      if reads(reading, parts, words) and choices[..at].has(reading[0]) { readings.has(reading) }
+    }
+
+    readings.append(beginning_with(way, readings_of(way + rest, words)))
+  }
+
+  readings
+}
+
+proof fn what_reads_fits(reading: [Way], parts: [Part], words: [Text]) {
+  claim if reads(reading, parts, words) { fits(parts, words) }
+  decreases reading.size + words.size
+
+  if parts.is_empty() or not reads(reading, parts, words) { return }
+  if parts[0] is :word(_) {
+    what_reads_fits(reading, parts[1..], words[1..])
+  } else {
+    what_reads_fits(reading[1..], reading[0] + parts[1..], words)
+  }
+}
+
+fn beginning_with(way: Way, tails: [Reading]) -> List<Reading> {
+  claim result.size == tails.size
+  claim every reading in result {
+    reading.size > 0 and reading[0] == way and (any tail in tails { tail == reading[1..] })
+  }
+
+  claim every reading: Reading {
+    if reading.size > 0 and reading[0] == way and (any tail in tails { tail == reading[1..] }) {
+      result.has(reading)
+    }
+  }
+
+  tails.map(tail => [way] + tail)
+}
 
 // Looks for a way to say `parts` that begins with `words` and goes on for exactly `room` more.
-fn search(parts: [Part], words: [Text], room: Size) -> Found? {
+fn search(parts: [Part], words: [Text], room: Size) -> List<Text>? {
   claim match result {
-    some(found) => found.ending.size == room and fits(parts, words + found.ending)
+    some(ending) => ending.size == room and fits(parts, words + ending)
     none => every ending: List<Text> { ending.size != room or not fits(parts, words + ending) }
   }
 
-  claim if result is some(found) { reads(found.reading, parts, words + found.ending) }
-
   if parts.is_empty() {
-    return if words.is_empty() and room == 0 { Found {} } else { none }
+    return if words.is_empty() and room == 0 { [] } else { none }
   }
 
   rest = parts[1..]
@@ -81,9 +158,9 @@ fn search(parts: [Part], words: [Text], room: Size) -> Found? {
     }
 
     if room == 0 { return none }
-    var found = try search(rest, words, room - 1)
-    found.ending.insert(0, words_of(kind)[0])
-    return found
+    var ending = try search(rest, words, room - 1)
+    ending.insert(0, words_of(kind)[0])
+    return ending
   }
 
   // Without this shortcut, filling a long gap would try every phrase that is too long for it.
@@ -96,9 +173,7 @@ fn search(parts: [Part], words: [Text], room: Size) -> Found? {
   }
 
   for way in ways(parts[0]) {
-    var found = search(way + rest, words, room) else continue
-    found.reading.insert(0, way)
-    return found
+    if search(way + rest, words, room) is some(ending) { return ending }
   }
 
   none

@@ -35,7 +35,7 @@ pub type Part =
 
 pub type Way = List<Part>
 
-// If words can be read in several ways, the earliest that works is the one that counts.
+// If words have several readings that nest as much, the earliest way is the one that counts.
 pub fn ways(part: Part) -> List<Way> {
   match part {
     :word(_) => []

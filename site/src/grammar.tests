@@ -180,9 +180,9 @@ fn all_parts() -> List<Part> {
 test "every way has an example among the contrasts" {
   var unused = all_parts().flat_map(part => ways(part).map(way => (part, way)))
   for line in contrast_lines() {
-    :accepted(reading) = checker.judge(choices_in(line)[0]) else continue
+    :accepted(readings) = checker.judge(choices_in(line)[0]) else continue
     var pending: List<Part> = [:sentence]
-    for way in reading {
+    for way in readings[0] {
       unused.retain(other => other != (pending[0], way))
       pending = way.filter(part => part is not :word(_)) + pending[1..]
     }

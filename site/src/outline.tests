@@ -1,8 +1,8 @@
 import ./helpers { words_in }
 
 fn outline_of(text: Str) -> Outline {
-  :accepted(reading) = checker.judge(words_in(text)) else panic("that isn't a sentence")
-  Outline(reading, words_in(text))
+  :accepted(readings) = checker.judge(words_in(text)) else panic("that isn't a sentence")
+  Outline(readings[0], words_in(text))
 }
 
 test "a sentence is punctuated by what it is" {

@@ -27,8 +27,8 @@ pub fn Saying.new(words: [Word], topic: Str) -> Saying {
   claim if result.outcome is :muddle(at, trouble) { is_to_blame(trouble, texts(words), at) }
 
   outcome: Outcome = match checker.judge(texts(words)) {
-    :accepted(reading) => {
-      shape = Outline(reading, texts(words))
+    :accepted(readings) => {
+      shape = richest_outline(readings, texts(words))
       :sense(shape, Score(words, shape.clauses, topic))
     }
     :rejected(at) => :muddle(at, trouble_at(texts(words), at))
@@ -47,6 +47,19 @@ spec fn is_richest(shape: Outline, words: [Text]) -> Bool {
         total_depth(Outline(other, words).clauses) <= total_depth(shape.clauses)
       }
     })
+}
+
+fn richest_outline(readings: [Reading], words: [Text]) -> Outline {
+  proved require readings.size > 0 and checker.are_the_readings(readings, [:sentence], words)
+  claim is_richest(result, words) and result.has_the_clauses_of(words)
+
+  var richest = Outline(readings[0], words)
+  for reading in readings {
+    shape = Outline(reading, words)
+    if score.nesting_of(shape.clauses) > score.nesting_of(richest.clauses) { richest = shape }
+  }
+
+  richest
 }
 
 // A word is blamed if no sponge could have gone on from it, and the room if only a larger one

@@ -36,10 +36,16 @@ pub fn Score.new(words: [Word], clauses: [Clause], topic: Str) -> Score {
 
   Score {
     words: words.size,
-    nesting: clauses.sum(clause => clause.depth),
+    nesting: nesting_of(clauses),
     is_on_topic: words.any(word => word.text == topic),
     speakers: speakers_of(words).size,
   }
+}
+
+pub fn nesting_of(clauses: [Clause]) -> Size {
+  claim result == total_depth(clauses)
+
+  clauses.sum(clause => clause.depth)
 }
 
 pub fn speakers_of(words: [Word]) -> List<Speaker> {
