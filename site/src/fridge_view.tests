@@ -106,3 +106,13 @@ test "the keyboard can find out who a note quotes" {
   wait(1s)
   expect tab.texts(test_tabs.role(:tooltip)) == ["Gran, Mum, Pip"]
 }
+
+test "Undo brings a note back, even if a saying that's only as good has had its magnet" {
+  tab = open_game()
+  stock_fridge(tab, [900, 800, 700, 600, 500, 50])
+  splice(tab, "why does the moon")
+  tab.press_in("Take down “Note 6.”", "space")
+  splice(tab, "smell")
+  tab.press_in("Undo", "space")
+  expect pinned(tab).last() == "Note 6."
+}
