@@ -56,14 +56,18 @@ test "a damaged save leaves an empty fridge that still works" {
   expect pinned(tab) == ["Why does the moon smell?"]
 }
 
-// Saves a fridge with a note for each of these scores. They say "Note 1.", "Note 2." and so on.
-fn stock_fridge(tab: BrowserTab, scores: [Int]) {
+// A fridge with a note for each of these scores. They say "Note 1.", "Note 2." and so on.
+fn fridge_with(scores: [Int]) -> Fridge {
   var door = Fridge()
   for i, points in scores {
     door.pin(Note { text: "Note {i + 1}.", points, speakers: [:zoe] })
   }
 
-  tab.store(:local, "fridge", json.encode(door))
+  door
+}
+
+fn stock_fridge(tab: BrowserTab, scores: [Int]) {
+  tab.store(:local, "fridge", json.encode(fridge_with(scores)))
 }
 
 test "only the chosen note comes down, and it stays down after a reload" {
@@ -115,4 +119,29 @@ test "Undo brings a note back, even if a saying that's only as good has had its 
   splice(tab, "smell")
   tab.press_in("Undo", "space")
   expect pinned(tab).last() == "Note 6."
+}
+
+test "after Undo, the fridge is as if the note had stayed up, and the page says if it's gone" {
+  set_time_limit(3m)
+  scores = [90, 90, 70, 70, 50, 50]
+  var untouched = fridge_with(scores), shared = fridge_with(scores)
+  text = "Note {each(0..scores.size) + 1}."
+  tab = open_game()
+  stock_fridge(tab, scores)
+  tab.press_in("Take down “{text}”", "space")
+  shared.unpin(text)
+
+  // Another tab pins these meanwhile.
+  (count, points) = each((0, 0), (1, 40), (1, 50), (2, 70), (1, 100))
+  for i in 0..count {
+    note = Note { text: "New {i}.", points, speakers: [:pip] }
+    shared.pin(note)
+    untouched.pin(note)
+    tab.store(:local, "fridge", json.encode(shared))
+  }
+
+  tab.press_in("Undo", "space")
+  expect pinned(tab) == untouched.notes.map(note => note.text)
+  expect tab.is_visible("The fridge has filled up with better sayings than “{text}”")
+    == not pinned(tab).has(text)
 }
