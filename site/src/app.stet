@@ -13,8 +13,9 @@ import ./toolbar_view { Toolbar }
 import ./verdict_view { Verdict }
 
 // No handler pins or unpins a note, except by way of these.
-claim never uses Fridge.pin except [keepsakes.offer, keepsakes.take_down]
+claim never uses Fridge.pin except [keepsakes.offer]
 claim never uses Fridge.unpin except [keepsakes.take_down]
+claim never uses Fridge.put_back except [keepsakes.take_down]
 
 type Shortcut = pause | let_pass | help
 

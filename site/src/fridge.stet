@@ -32,15 +32,23 @@ pub fn Fridge.pin(edit self, note: Note) {
     if earlier.points >= note.points { @notes.get(place) == earlier }
   }
 
+  @insert(note, copy @notes)
+}
+
+// In a tie, the older note keeps its place, and `elders` has those that are older than this one.
+fn Fridge.insert(edit self, note: Note, elders: [Note]) {
   if @notes.find_where(other => other.text == note.text) is some(twin) {
     if @notes[twin].points >= note.points { return }
     _ = @notes.remove(twin)
   }
 
-  // In a tie, the older note keeps its place.
-  place = @notes.find_where(other => other.points < note.points) else @notes.size
+  place = @notes.find_where(other => note.goes_above(other, elders)) else @notes.size
   @notes.insert(place, note)
   @notes.truncate(magnets)
+}
+
+fn Note.goes_above(self, other: Note, elders: [Note]) -> Bool {
+  @points > other.points or (@points == other.points and not elders.has(other))
 }
 
 // The saying is up with at least these points, or else the door is full of ones that are as good.
@@ -49,9 +57,33 @@ spec fn Fridge.does_justice_to(self, note: Note) -> Bool {
     or (@notes.size == magnets and (every pinned in @notes { pinned.points >= note.points }))
 }
 
-pub fn Fridge.unpin(edit self, text: Str) {
+// Only `unpin` makes one of these, so nothing can be put back that wasn't up.
+pub type TakenDown { pub readonly note: Note, above: List<Note> }
+
+pub fn Fridge.unpin(edit self, text: Str) -> TakenDown? {
   // That note comes down, and the others stay as they were, in the same order.
   claim @notes == old @notes.filter(note => note.text != text)
+  claim match result {
+    some(taken) => taken.note.text == text and (taken.above + [taken.note]).is_prefix_of(old @notes)
+    none => @notes == old @notes
+  }
 
-  if @notes.find_where(note => note.text == text) is some(at) { _ = @notes.remove(at) }
+  at = try @notes.find_where(note => note.text == text)
+  note = @notes.remove(at)
+  TakenDown { note, above: @notes[..at] }
+}
+
+// Returns false if the door has filled up with better sayings since the note came down.
+pub fn Fridge.put_back(edit self, taken: TakenDown) -> Bool {
+  claim @does_justice_to(taken.note)
+  claim every earlier in old @notes { @does_justice_to(earlier) }
+  claim every pinned in @notes { pinned == taken.note or old @notes.has(pinned) }
+  claim result == (any pinned in @notes { pinned.text == taken.note.text })
+
+  // It never misses out for a saying that's only as good, unless that one was above it before.
+  claim result
+    or (every pinned in @notes { pinned.points > taken.note.points or taken.above.has(pinned) })
+
+  @insert(taken.note, taken.above)
+  @notes.any(pinned => pinned.text == taken.note.text)
 }

@@ -17,6 +17,6 @@ test "taking a note down leaves the others" {
   (taken, left) = each(("a", "ab c"), ("ab", "a c"), ("c", "ab a"), ("b", "ab a c"), ("", "ab a c"))
   var door = Fridge()
   for text in ["ab", "a", "c"] { door.pin(Note { text, points: 5, speakers: [:pip] }) }
-  door.unpin(taken)
+  _ = door.unpin(taken)
   expect door.notes.map(note => note.text).join(" ") == left
 }

@@ -129,7 +129,7 @@ test "after Undo, the fridge is as if the note had stayed up, and the page says 
   tab = open_game()
   stock_fridge(tab, scores)
   tab.press_in("Take down “{text}”", "space")
-  shared.unpin(text)
+  _ = shared.unpin(text)
 
   // Another tab pins these meanwhile.
   (count, points) = each((0, 0), (1, 40), (1, 50), (2, 70), (1, 100))

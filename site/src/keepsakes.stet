@@ -29,8 +29,9 @@ pub fn offer(said: Saying) {
 pub action take_down(note: Note) {
   overlap if running
 
-  @door.change(it => it.unpin(note.text))
-  if await toasts.show_with_button("Taken off the fridge.", "Undo") {
-    @door.change(it => it.pin(note))
+  taken = @door.change(it => it.unpin(note.text)) else return
+  if not await toasts.show_with_button("Taken off the fridge.", "Undo") { return }
+  if not @door.change(it => it.put_back(taken)) {
+    toasts.show("The fridge has filled up with better sayings than “{note.text}”", kind: :warning)
   }
 }
