@@ -22,6 +22,9 @@ pub Fridge is Json
 pub fn Fridge.new() -> Fridge { Fridge { notes: [] } }
 
 pub fn Fridge.pin(edit self, note: Note) {
+  // Only a muddle earns nothing, and none is ever pinned.
+  proved require note.points > 0
+
   // A saying only misses out, or comes down, for want of a magnet that a worse one isn't using.
   claim @does_justice_to(note)
   claim every earlier in old @notes { @does_justice_to(earlier) }
