@@ -134,3 +134,12 @@ test "whatever has a tooltip can be tabbed to" {
   )
   expect tab.count(css(".note [data-tip]")) > 0
 }
+
+test "Space soaks after a finger has tapped a button" {
+  tab = open_game()
+  wait(2800ms)
+  tab.tap("Gentle")
+  wait(200ms)
+  tab.press("space")
+  expect absorbed(tab) == ["why"]
+}
