@@ -1,4 +1,4 @@
-import test_tabs { css, wait }
+import test_tabs { BrowserTab, css, role, wait }
 import ./player { absorbed, next_word, open_game, splice }
 
 with test_tabs
@@ -142,4 +142,45 @@ test "Space soaks after a finger has tapped a button" {
   wait(200ms)
   tab.press("space")
   expect absorbed(tab) == ["why"]
+}
+
+fn open_with_a_note() -> BrowserTab {
+  tab = open_game()
+  tab.store(:local, "fridge", `{"notes": [{"text": "A.", "points": 5, "speakers": []}]}`)
+  tab
+}
+
+// A toast hands the focus back to a button as it goes, and so does a window that's returned to.
+test "Space soaks, however a pointer has left the focus on a button" {
+  set_time_limit(3m)
+  buttons = each("Hints", "Pause", "Copy “A.”,Dismiss", "Take down “A.”,Hints,Undo")
+  (is_finger, leaves_window) = each((false, false), (true, false), (false, true))
+  tab = open_with_a_note()
+  wait(2800ms)
+  for name in buttons.split(',') {
+    if is_finger { tab.tap(role(:button, name)) } else { tab.click(role(:button, name)) }
+  }
+
+  wait(200ms)
+  if leaves_window {
+    tab.hide()
+    tab.show()
+    tab.fire_event(css("main"), "focusin")  // A real window sends this, and a test's tab doesn't.
+  }
+
+  tab.press("space")
+  expect absorbed(tab) == ["why"]
+}
+
+test "Space presses a button that the keyboard went to, even after a click" {
+  (key, notes, pace) = each(("tab", 0, "Chatty"), ("f8", 1, "Gentle"))
+  tab = open_with_a_note()
+  wait(2800ms)
+  tab.click("Take down “A.”")
+  tab.click("Gentle")
+  wait(200ms)
+  tab.press(key)
+  tab.press("space")
+  expect absorbed(tab).is_empty() and tab.count(css(".note")) == notes
+  expect tab.texts(css(".segmented [aria-pressed=true]")) == [pace]
 }
