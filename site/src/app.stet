@@ -30,9 +30,34 @@ var listener = shortcuts.Listener()
 // Space presses a button that someone has tabbed to. After a click on one, it goes on soaking.
 var was_focus_clicked = false
 
-fn has_tabbed_to_a_button() -> Bool {
-  not @was_focus_clicked
-    and Window.find("button:not(#soak)", "id").any(((_, has_focus)) => has_focus)
+// The window was left with the focus on a button, which will get it again when the player returns.
+var will_focus_return = false
+
+fn is_on_a_button() -> Bool {
+  Window.find("button:not(#soak)", "id").any(((_, has_focus)) => has_focus)
+}
+
+fn has_tabbed_to_a_button() -> Bool { not @was_focus_clicked and is_on_a_button() }
+
+fn note_focus() {
+  if not @will_focus_return { @was_focus_clicked = false }
+  @will_focus_return = false
+}
+
+// The focus can move just after a click: a finger's does, and a toast hands it back as it goes.
+action note_click() {
+  restart if running
+
+  @was_focus_clicked = true
+  await sleep(100ms)
+  @was_focus_clicked = true
+}
+
+task note_leaving {
+  loop {
+    await Window.wait_for(["blur"])
+    @will_focus_return = is_on_a_button()
+  }
 }
 
 fn press_key(event: KeyEvent) {
@@ -63,9 +88,9 @@ view Page() {
     class="game light"
     on.keydown={press_key(event)}
     on.keyup={game.release(:keyboard(event.key))}
-    on.focusin={@was_focus_clicked = false}
+    on.focusin={note_focus()}
     on.pointerup={
-      @was_focus_clicked = true
+      note_click()
       game.release(:pointer(event.id))
     }
     on.pointercancel={game.release(:pointer(event.id))}
