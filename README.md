@@ -19,13 +19,19 @@ readers.
 
 It's written in Stet, whose pages are experimental. It has only been tried in Chromium.
 
-## An open question
+## Open questions
 
 The brief marks a rejected sentence "at the first word where it could no longer be completed". Here
 that means completed *in the room that the sponge had left*. So in a sponge of five, "the goose
 sneezed because Dad" is marked at "because", which needed two more words. If room didn't count, a
 sentence that just stops short would have no word to mark. The page says whether the trouble was the
 word or the room.
+
+Should a reload keep the day? Today it loses the meals so far, and any of their sayings that aren't on
+the fridge. The day could be saved after each meal.
+
+Should the grammar take more English? It rejects "Gran knows who sneezed", for one. Each way that's
+added also moves the marks and the stars.
 
 ## The rules, and how they're checked
 
@@ -49,8 +55,7 @@ show that a call ends without a panic.
 - Proved: Just that. "Fits" is defined in grammar.stet, apart from the search that decides it.
 - Only tested: The grammar and the dictionary themselves, which the proofs take as given. In
   grammar.tests, every way of saying something has to be used by an example, which comes with near
-  misses. A count of the grammar's readings notices a way that's added or dropped. The grammar is
-  small, and rejects some good English, such as "Gran knows who sneezed".
+  misses. A count of the grammar's readings notices a way that's added or dropped.
 
 **A rejected sentence is marked at the first word where it could no longer be completed**
 (checker.stet, saying.stet, hints.stet).
@@ -67,22 +72,26 @@ show that a call ends without a panic.
 - Proved: A sentence's points are the sum given above, worked out from its own words, speakers and
   clauses, and its meal's topic. A muddle earns nothing, and a day earns what its sayings do. With all
   else as good, more speakers or more nesting gives a higher score.
-- Proved: The clauses come from a real reading of those words, and there are as many as it has. Each
-  spans words that make its kind of clause, and is one deeper for each clause that it's inside.
-- Only tested: Which parts of the grammar count as nested clauses. If a sentence can be read in
-  several ways, the first reading that's found is scored, which may not be the richest.
+- Proved: The clauses are worked out from a real reading of those words, and there are as many as it
+  has. Each spans words that make its kind of clause, and is one deeper for each clause that it's
+  inside. No other reading would have earned more.
+- Only tested: Which parts of the grammar count as nested clauses, and that each clause begins and
+  ends just where that reading has it.
 
 **The best sayings are pinned to the fridge** (fridge.stet, keepsakes.stet, app.stet).
 
 - Proved: The fridge has at most six sayings, best first, and none twice. Pinning only turns a saying
-  away, or pushes one off, if it's already up with as many points or six others are as good. A tie
-  never displaces a note. Taking a note down leaves all the others as they were.
-- Proved: The note that's made for a saying has its text, points and speakers. The page only pins and
-  unpins by way of `offer` and `take_down`.
+  away, or pushes one off, if it's already up with as many points or six others are as good. A new
+  saying never displaces one that it ties with. Taking a note down leaves all the others as they were.
+- Proved: The note that's made for a saying has its text, points and speakers. No note is pinned
+  unless it earned something, so no muddle's is. The page only pins and unpins by way of `offer` and
+  `take_down`.
+- Proved: Undo brings a saying back, unless each of the six on the fridge is better, or was above it
+  before.
 - Checked as the page runs: That a saved fridge has at most six notes, in order, and none twice. One
   that doesn't is treated as empty.
-- Only tested: That each sentence is offered to the fridge and no muddle is, that a note's button
-  takes down that note, Undo, and that the fridge and the best day are saved.
+- Only tested: That each sentence is offered to the fridge, that a note's button takes down that note,
+  that Undo puts it in its old place among equals, and that the fridge and the best day are saved.
 
 It's also only tested that the family's own remarks fit the grammar, that everyone gets a turn, and
 that the page shows the right words, mark, stars and figures.
