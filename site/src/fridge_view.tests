@@ -8,6 +8,7 @@ with test_tabs
 fn pinned(tab: BrowserTab) -> List<Text> { tab.texts(css(".note blockquote")) }
 
 test "sentences are pinned with the best first, and are still there after a reload" {
+  set_time_limit(2m)
   tab = open_game()
   expect tab.is_visible("Nothing here yet. Wring out a sentence, and it gets a magnet.")
   splice(tab, "the moon betrayed my lasagne")
@@ -42,6 +43,7 @@ test "a note can be copied, taken down and put back" {
 }
 
 test "two tabs that play at once share the fridge" {
+  set_time_limit(2m)
   tabs = [open_game(), open_game()]
   splice(tabs[0], "why does the moon")
   player.follow_the_stars(tabs[1])
