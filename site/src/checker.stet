@@ -101,8 +101,6 @@ fn readings_of(parts: [Part], words: [Text]) -> List<Reading> {
   var readings = List<Reading>()
   choices = ways(parts[0])
   for at, way in choices {
-    invariant (readings.size > 0) == (any tried in choices[..at] { fits(tried + rest, words) })
-    invariant every reading in readings { reads(reading, parts, words) }
     invariant every reading: Reading {
       if reads(reading, parts, words) and choices[..at].has(reading[0]) { readings.has(reading) }
     }

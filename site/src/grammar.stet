@@ -231,6 +231,8 @@ pub proof fn less_room_never_helps(words: [Text], room: Size) {
   } by {
     adverb = words_of(:late_adverb)[0]
     takes_an_adverb([:sentence], words + ending, adverb)
+
+    // `completes` needs these bounds, which the prover can be slow to find.
     prove adverb.size <= Size.max_items()
     prove every word in ending { word.size <= Size.max_items() }
     completes(words, ending + [adverb])

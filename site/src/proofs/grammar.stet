@@ -50,6 +50,7 @@ proof fn takes_an_adverb(parts: [Part], words: [Text], adverb: Text) {
   }
 
   if parts[0] == :trimmings and words.is_empty() {
+    // This is where the adverb goes.
     prove ways(:trimmings)[0] + parts[1..] == [Part.word(:late_adverb)] + parts
     return
   }
