@@ -6,8 +6,8 @@ yourself out, and hope that it's a sentence: *Custard hears the vicar ducked.*
 
 A day has five meals, at which the sponge holds 5, 7, 9, 11 and 14 words. A word earns 10, the meal's
 topic 40, and a nested clause 30 times its depth. That's multiplied by the number of people quoted.
-The six best sayings go on the fridge. The browser keeps those, your best day and your settings, but
-a reload starts a new day.
+The six best sayings go on the fridge. The browser keeps those, your best day, your settings and the
+day that you're playing.
 
 Stars mark the words that fit next, and can be turned off. P pauses, and ? explains the grammar. At
 the pace "Word by word", each word waits to be soaked or let past (→), and is announced to screen
@@ -19,19 +19,34 @@ readers.
 
 It's written in Stet, whose pages are experimental. It has only been tried in Chromium.
 
-## Open questions
+## Keeping the day
 
-The brief marks a rejected sentence "at the first word where it could no longer be completed". Here
-that means completed *in the room that the sponge had left*. So in a sponge of five, "the goose
-sneezed because Dad" is marked at "because", which needed two more words. If room didn't count, a
-sentence that just stops short would have no word to mark. The page says whether the trouble was the
-word or the room.
+- A reload or a later visit brings back the meal, the topics, the sayings so far and the words in the
+  sponge. It never adds, loses or reorders a word, or changes what a saying earned.
+- A wrung meal shows its verdict again, and isn't offered to the fridge again. A meal with words in the
+  sponge comes back paused, and goes on with new remarks. One with none begins again.
+- "New day" works at any time. It asks first if the day is unfinished and a word has been soaked, and
+  the talk waits for the answer. The fridge, the best day and the settings stay.
+- Each open tab plays its own day. A reload gets the one in which a word was last soaked, or a meal
+  last begun, in any tab.
+- A saved day that can't be read gives a new day. The game still plays if nothing can be saved.
 
-Should a reload keep the day? Today it loses the meals so far, and any of their sayings that aren't on
-the fridge. The day could be saved after each meal.
+## The grammar
 
-Should the grammar take more English? It rejects "Gran knows who sneezed", for one. Each way that's
-added also moves the marks and the stars.
+The help has a tour, and grammar.stet has all of it. These are its edges:
+
+- A pair that's a subject is plural, and may begin with she, he, it, we, they or you: "you and I
+  eloped". It can't begin with I, me, this or that.
+- A question may ask for the object: "who can you never trust in the shed". Adverbs, places and a
+  why/when clause may trail its verb. A second verb may not, as in "who can you trust and adore".
+- Know, forget, hear and understand may be followed by "who" or "what", and then whatever can follow
+  "who" in "who sneezed". That's a nested hearsay clause, and doesn't make the sentence a question.
+- A rejected sentence is marked at the first word where it couldn't be completed *in the room that the
+  sponge had left*. So in a sponge of five, "the goose sneezed because Dad" is marked at "because". The
+  page says whether the trouble was the word or the room.
+
+When the grammar grows, every sentence that was accepted still is, for at least as many points. Pinned
+notes keep the points that they had.
 
 ## The rules, and how they're checked
 
