@@ -147,3 +147,25 @@ test "after Undo, the fridge is as if the note had stayed up, and the page says 
   expect tab.is_visible("The fridge has filled up with better sayings than “{text}”")
     == not pinned(tab).has(text)
 }
+
+fn saved_note(text: Str, points: Str) -> Text {
+  `{"text": "` + text + `", "points": ` + points + `, "speakers": ["zoe"]}`
+}
+
+fn save_notes(tab: BrowserTab, notes: [Text]) {
+  tab.store(:local, "fridge", `{"notes": [` + notes.join(", ") + "]}")
+  tab.reload()
+}
+
+fn tells_of_a_loss(tab: BrowserTab) -> Bool {
+  tab.is_visible("At least one note couldn't be read or had earned nothing, and was left out.")
+}
+
+test "a note that can't be read is left out, the player is told, and the others are kept" {
+  tab = open_game()
+  save_notes(tab, [saved_note("A.", "900"), saved_note("B.", `"x"`), saved_note("C.", "90")])
+  expect pinned(tab) == ["A.", "C."] and tells_of_a_loss(tab)
+  splice(tab, "why does the moon smell")
+  tab.reload()
+  expect pinned(tab) == ["A.", "C.", "Why does the moon smell?"] and not tells_of_a_loss(tab)
+}
