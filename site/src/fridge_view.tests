@@ -169,3 +169,52 @@ test "a note that can't be read is left out, the player is told, and the others 
   tab.reload()
   expect pinned(tab) == ["A.", "C.", "Why does the moon smell?"] and not tells_of_a_loss(tab)
 }
+
+table Damage   | text: Str {
+  wrong_points | `{"text": "A.", "points": "x", "speakers": []}`
+  no_points    | `{"text": "B.", "points": 0, "speakers": []}`
+  in_debt      | `{"text": "Z.", "points": -5, "speakers": []}`
+  huge_points  | `{"text": "Z.", "points": 99999999999999999999, "speakers": []}`
+  no_text      | `{"points": 900, "speakers": []}`
+  stranger     | `{"text": "Z.", "points": 900, "speakers": ["postman"]}`
+  not_a_note   | "null"
+  bare_word    | `{"text": "Z.", "points": x, "speakers": []}`
+  open_quote   | `{"text": "Z., "points": 900, "speakers": []}`
+  cut_short    | `{"text": "Z.", "poi`
+  headless     | `"points": 900, "speakers": []}`
+}
+
+// There are few sayings and few scores, so that repeats and ties are common.
+type Entry = good(saying: u8, points: u8) | damaged(Damage)
+
+test "whatever else is in a save, the best six of its good notes are shown" (entries: List<Entry>) {
+  set_time_limit(2m)
+  var saved = List<Text>(), good = List<(Text, Int)>()
+  for entry in entries {
+    match entry {
+      :good(saying, points) => {
+        note = ("{Char('A' + saying % 9)}.", 1 + Int(points) % 3)
+        good.push(note)
+        saved.push(saved_note(note.0, "{note.1}"))
+      }
+      :damaged(damage) => saved.push(damage.text)
+    }
+  }
+
+  var best = List<(Text, Int)>()
+  for note in good.sorted_by(note => -note.1) {
+    if best.size < 6 and best.all(other => other.0 != note.0) { best.push(note) }
+  }
+
+  tab = open_game()
+  save_notes(tab, saved)
+  expect pinned(tab) == best.map(note => note.0)
+  expect tab.texts(css(".note b")) == best.map(note => "{note.1}")
+  expect tells_of_a_loss(tab) == (good.size < saved.size)
+}
+
+test "no kind of damage costs the notes on either side" {
+  tab = open_game()
+  save_notes(tab, [saved_note("A.", "900"), each(Damage.all).text, saved_note("C.", "90")])
+  expect pinned(tab) == ["A.", "C."] and tells_of_a_loss(tab)
+}
