@@ -103,8 +103,10 @@ show that a call ends without a panic.
   `take_down`.
 - Proved: Undo brings a saying back, unless each of the six on the fridge is better, or was above it
   before.
-- Checked as the page runs: That a saved fridge has at most six notes, in order, and none twice. One
-  that doesn't is treated as empty.
+- Proved: Of the notes that were read from a save, each that earned something is up at its best, unless
+  six others are as good. No other is up, and the fridge knows if any was unreadable or earned nothing.
+- Only tested: Finding the notes in a damaged save, that equals keep their saved order, and that the
+  player is told. The message lasts until the page is opened with a save that's whole.
 - Only tested: That each sentence is offered to the fridge, that a note's button takes down that note,
   that Undo puts it in its old place among equals, and that the fridge and the best day are saved.
 

@@ -7,7 +7,11 @@ pub const magnets = 6
 pub data Note { key text: Text, points: Int, speakers: List<Speaker> }
 pub Note is Json
 
-pub type Fridge { pub readonly notes: List<Note> }
+pub type Fridge {
+  pub readonly notes: List<Note>,
+  // The save that this was read from had a note that couldn't be read, or had earned nothing.
+  pub readonly has_left_out: Bool = false,
+}
   claim @notes.size <= magnets
   // The best note is at the top, and no saying is there twice.
   // allow(slow-guard): The claim above keeps the list short.
@@ -17,9 +21,50 @@ pub type Fridge { pub readonly notes: List<Note> }
     }
   }
 
-pub Fridge is Json
+pub Fridge is Json { skip has_left_out }
 
 pub fn Fridge.new() -> Fridge { Fridge { notes: [] } }
+
+// Any text gives a fridge, since a damaged note must never cost a good one.
+pub fn read_save(text: Str) -> Fridge? {
+  whole = json.try_decode<Fridge>(text) else return Fridge.salvaged(scraps_of(text))
+  Fridge.salvaged(whole.notes.map(note => some(note)))
+}
+
+data LooseNotes { notes: List<json.RawJson> }
+LooseNotes is Json
+
+// Reads each note by itself.
+fn scraps_of(text: Str) -> List<Note?> {
+  if json.try_decode<LooseNotes>(text) is some(loose) {
+    return loose.notes.map(note => json.try_decode<Note>(note.text()))
+  }
+
+  // The JSON itself is broken. The game writes no braces inside a note, so they can still be told
+  // apart. What comes before the first can't be read, so the player always hears of the damage.
+  text.split('{').list().map(scrap => json.try_decode<Note>("\{{scrap.cut('}').0}}"))
+}
+
+// A note that couldn't be read is none.
+fn Fridge.salvaged(saved: [Note?]) -> Fridge {
+  claim every entry in saved {
+    if entry is some(note) and note.points > 0 { result.does_justice_to(note) }
+  }
+
+  claim every pinned in result.notes { pinned.points > 0 and saved.has(pinned) }
+  claim result.has_left_out == (any entry in saved { (entry?.points else 0) <= 0 })
+
+  var door = Fridge()
+  for entry in saved {
+    if entry is some(note) and note.points > 0 {
+      door.insert(note, copy door.notes)
+    } else {
+      door.has_left_out = true
+    }
+  }
+
+  door
+}
 
 pub fn Fridge.pin(edit self, note: Note) {
   // Only a muddle earns nothing, and none is ever pinned.

@@ -26,6 +26,13 @@ pub view FridgeDoor() {
       if keepsakes.best_day > 0 { <p>"Best day: {keepsakes.best_day.with_commas()}"</p> }
     </div>
     <div class="door" tabindex="-1">
+      <div role="status">
+        if keepsakes.has_left_out_a_note {
+          <p class="left-out">
+            "At least one note couldn't be read or had earned nothing, and was left out."
+          </p>
+        }
+      </div>
       <ol>
         for note in keepsakes.notes { <PinnedNote note={note} is_latest={@latest == note}/> }
       </ol>

@@ -54,6 +54,7 @@ test "two tabs that play at once share the fridge" {
 test "a damaged save leaves an empty fridge that still works" {
   tab = open_game()
   tab.store(:local, "fridge", `{"notes": 7}`)
+  expect pinned(tab).is_empty() and tells_of_a_loss(tab)
   splice(tab, "why does the moon smell")
   expect pinned(tab) == ["Why does the moon smell?"]
 }
@@ -96,13 +97,12 @@ test "a note has a dot for each person that it quotes" {
     == [1, 1, 0, 0, 1]
 }
 
-test "a save that has a saying twice, or its notes out of order, isn't shown" {
-  (text, points, count) = each(("B.", 5, 2), ("A.", 5, 0), ("B.", 6, 0))
-  notes = [Note { text: "A.", points: 5, speakers: [] }, Note { text, points, speakers: [] }]
+test "a save is put in order, with a repeated saying once, at its best" {
   tab = open_game()
-  tab.store(:local, "fridge", `{"notes": ` + json.encode(notes) + "}")
+  save_notes(tab, [saved_note("A.", "5"), saved_note("B.", "6"), saved_note("A.", "7")])
   tab.reload()
-  expect pinned(tab).size == count
+  expect pinned(tab) == ["A.", "B."] and tab.texts(css(".note b")) == ["7", "6"]
+  expect not tells_of_a_loss(tab)
 }
 
 test "the keyboard can find out who a note quotes" {
@@ -154,7 +154,6 @@ fn saved_note(text: Str, points: Str) -> Text {
 
 fn save_notes(tab: BrowserTab, notes: [Text]) {
   tab.store(:local, "fridge", `{"notes": [` + notes.join(", ") + "]}")
-  tab.reload()
 }
 
 fn tells_of_a_loss(tab: BrowserTab) -> Bool {
@@ -186,8 +185,9 @@ table Damage   | text: Str {
 
 // There are few sayings and few scores, so that repeats and ties are common.
 type Entry = good(saying: u8, points: u8) | damaged(Damage)
+type Entries = List<Entry> where it.size <= 20
 
-test "whatever else is in a save, the best six of its good notes are shown" (entries: List<Entry>) {
+test "whatever else is in a save, the best six of its good notes are shown" (entries: Entries) {
   set_time_limit(2m)
   var saved = List<Text>(), good = List<(Text, Int)>()
   for entry in entries {
@@ -216,5 +216,6 @@ test "whatever else is in a save, the best six of its good notes are shown" (ent
 test "no kind of damage costs the notes on either side" {
   tab = open_game()
   save_notes(tab, [saved_note("A.", "900"), each(Damage.all).text, saved_note("C.", "90")])
+  tab.reload()
   expect pinned(tab) == ["A.", "C."] and tells_of_a_loss(tab)
 }

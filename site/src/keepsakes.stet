@@ -5,10 +5,11 @@ import ./fridge { Fridge, Note }
 import ./saying { Saying }
 import ./score
 
-live door = storage.slot("fridge", Fridge())
+live door = storage.slot("fridge", Fridge(), from_text: fridge.read_save)
 live record = storage.slot("best-day", 0)
 
 pub live notes = @door.value.notes
+pub live has_left_out_a_note = @door.value.has_left_out
 pub live best_day = @record.value
 
 pub fn record_day(points: Int) { @record.change(it => it = max(it, points)) }

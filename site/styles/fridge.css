@@ -42,6 +42,7 @@
 }
 
 .door > p { margin: 2.5rem 0.5rem 0; font: italic 1.05rem / 1.4 var(--font-heading); text-align: center }
+.left-out { margin: 0 0 1rem; padding: 0.4rem 0.6rem; border: 2px solid var(--wrong); border-radius: 0.5rem; background: var(--paper); font-size: 0.85rem }
 
 .note {
   position: relative;
