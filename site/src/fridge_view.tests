@@ -219,3 +219,14 @@ test "no kind of damage costs the notes on either side" {
   tab.reload()
   expect pinned(tab) == ["A.", "C."] and tells_of_a_loss(tab)
 }
+
+test "equal notes that are taken down and put back keep their order" {
+  tab = open_game()
+  stock_fridge(tab, [90, 90, 90])
+  tab.press_in("Take down “Note 1.”", "space")
+  tab.press_in("Take down “Note 2.”", "space")
+  tab.press_in(css(".toast:{each("first", "last")}-child button", text: "Undo"), "space")
+  expect pinned(tab).size == 2
+  tab.press_in("Undo", "space")
+  expect pinned(tab) == ["Note 1.", "Note 2.", "Note 3."]
+}
