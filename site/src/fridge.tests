@@ -20,3 +20,38 @@ test "taking a note down leaves the others" {
   _ = door.unpin(taken)
   expect door.notes.map(note => note.text).join(" ") == left
 }
+
+type Step = pin(is_better: Bool) | take_down(u8) | undo(u8) | reload
+
+// Each note's text is its number, in the order of pinning. The first three are from a save.
+test "however notes come and go, equals stay in the order that they were pinned" (
+  steps: List<Step>,
+) {
+  saved = ["0", "1", "2"].map(text => json.fill(`{"text": ?, "points": 5, "speakers": []}`, text))
+  var door = read_save(`{"notes": [` + saved.join(",") + "]}") else panic("it's read")
+  var up: List<(Int, Int)> = [(0, 5), (1, 5), (2, 5)], down = List<(TakenDown, (Int, Int))>()
+  for i, step in steps {
+    match step {
+      :pin(is_better) => {
+        points = if is_better { 6 } else { 5 }
+        door.pin(Note { text: "{i + 3}", points, speakers: [] })
+        up.push((i + 3, points))
+      }
+      :take_down(choice) => if up.size > 0 {
+        note = up.remove(Int(choice) % up.size)
+        down.push((door.unpin("{note.0}") else panic("it's up"), note))
+      }
+      :undo(choice) => if down.size > 0 {
+        (taken, note) = down.remove(Int(choice) % down.size)
+        _ = door.put_back(taken)
+        up.push(note)
+      }
+      // Each tab reads what the others save.
+      :reload => door = read_save(json.encode(door)) else panic("it's read")
+    }
+
+    up.sort_by(((number, points)) => (-points, number))
+    up.truncate(6)
+    expect door.notes.map(note => note.text) == up.map(note => "{note.0}")
+  }
+}
