@@ -101,14 +101,15 @@ show that a call ends without a panic.
 - Proved: The note that's made for a saying has its text, points and speakers. No note is pinned
   unless it earned something, so no muddle's is. The page only pins and unpins by way of `offer` and
   `take_down`.
-- Proved: Undo brings a saying back, unless each of the six on the fridge is better, or was above it
-  before.
+- Proved: Pinning gives a note a later turn than any before it, and equals are in the order of their
+  turns. Undo brings a note back with the turn that it had, unless its saying is up again, or each of
+  the six on the fridge is better or older.
 - Proved: Of the notes that were read from a save, each that earned something is up at its best, unless
   six others are as good. No other is up, and the fridge knows if any was unreadable or earned nothing.
 - Only tested: Finding the notes in a damaged save, that equals keep their saved order, and that the
   player is told. The message lasts until the page is opened with a save that's whole.
 - Only tested: That each sentence is offered to the fridge, that a note's button takes down that note,
-  that Undo puts it in its old place among equals, and that the fridge and the best day are saved.
+  that a turn outlasts being saved, and that the fridge and the best day are saved.
 
 It's also only tested that the family's own remarks fit the grammar, that everyone gets a turn, and
 that the page shows the right words, mark, stars and figures.

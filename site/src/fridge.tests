@@ -55,3 +55,20 @@ test "however notes come and go, equals stay in the order that they were pinned"
     expect door.notes.map(note => note.text) == up.map(note => "{note.0}")
   }
 }
+
+test "Undo gives a saying its old place, even if it has been said again since" {
+  var door = Fridge()
+  for text in ["a", "b"] { door.pin(Note { text, points: 5, speakers: [] }) }
+  taken = door.unpin("a") else panic("it's up")
+  door.pin(Note { text: "a", points: 5, speakers: [] })
+  expect door.put_back(taken) and door.notes.map(note => note.text) == ["a", "b"]
+}
+
+test "equals keep their saved order, and a new one goes below, whatever turns are saved" {
+  turns = [Int.min_value(), -1, 0, 7, (1 << 32) - 1, 1 << 32, Int.max_value()]
+  notes = ["a", "b"].map(text => Note { text, points: 5, speakers: [], turn: each(turns) })
+  saved = json.fill(`{"notes": ?, "next_turn": ?}`, notes, each(turns))
+  var door = read_save(saved) else panic("it's read")
+  door.pin(Note { text: "c", points: 5, speakers: [] })
+  expect read_save(json.encode(door))?.notes.map(note => note.text) == some(["a", "b", "c"])
+}

@@ -34,7 +34,12 @@ pub view FridgeDoor() {
         }
       </div>
       <ol>
-        for note in keepsakes.notes { <PinnedNote note={note} is_latest={@latest == note}/> }
+        for note in keepsakes.notes {
+          <PinnedNote
+            note={note}
+            is_latest={@latest is some(said) and said.is_same_but_for_turn(note)}
+          />
+        }
       </ol>
       if keepsakes.notes.is_empty() {
         <p>"Nothing here yet. Wring out a sentence, and it gets a magnet."</p>

@@ -18,7 +18,7 @@ pub view Verdict(said: Saying) {
   >
     <header>
       <h2 id="verdict-title">{headline(said)}</h2>
-      if keepsakes.notes.has(keepsakes.note_for(said)) {
+      if keepsakes.notes.any(note => note.is_same_but_for_turn(keepsakes.note_for(said))) {
         <span class="badge success">"Pinned to the fridge"</span>
       }
     </header>
