@@ -120,3 +120,14 @@ test "at any pace and frame rate, talk that has stopped stays still until it's t
     }
   })
 }
+
+test "word by word, the focus stays on whichever of Let it pass and Resume is showing" {
+  tab = open_game()
+  tab.click("Word by word")
+  tab.press_in("Hold to soak", "shift+tab")
+  expect tab.is_focused("Let it pass")
+  tab.press("p")
+  expect tab.is_focused("Resume")
+  tab.press("p")
+  expect tab.is_focused("Let it pass")
+}
