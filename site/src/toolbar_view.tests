@@ -131,3 +131,15 @@ test "word by word, the focus stays on whichever of Let it pass and Resume is sh
   tab.press("p")
   expect tab.is_focused("Let it pass")
 }
+
+test "at any pace, no key that pauses or resumes moves the focus off a control" {
+  set_time_limit(2m)
+  control = css(each(".controls button:not(.soak)", ".soak", ".segmented :first-child"))
+  tab = open_game()
+  tab.click(each(Pace.all).title)
+  tab.focus(control)
+  for key in ["p", "p", "p", "right", "p", "p", "enter", "p", "space", "enter"] {
+    tab.press(key)
+    expect tab.is_focused(control)
+  }
+}
