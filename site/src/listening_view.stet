@@ -28,20 +28,25 @@ pub view Listening() {
     <footer>
       <Advice/>
       <div class="controls">
-        if choices.pace == :word_by_word and not game.is_paused {
-          <button data-tip="Let it pass" data-tip-keys="→" on.click={game.let_word_pass()}>
-            "Let it pass"
-          </button>
-        } else {
-          <button on.click={game.toggle_pause()}>
-            if game.is_paused { "Resume" } else { "Pause" }
-          </button>
-        }
+        <TalkButton/>
         <SoakButton/>
       </div>
     </footer>
     if choices.pace == :word_by_word { <Announcer/> }
   </section>
+}
+
+// It's one button whatever it says, so that it keeps the focus.
+view TalkButton() {
+  live lets_pass = choices.pace == :word_by_word and not game.is_paused
+
+  <button
+    data-tip={if @lets_pass { "Let it pass" } else { none }}
+    data-tip-keys={if @lets_pass { "→" } else { none }}
+    on.click={if @lets_pass { game.let_word_pass() } else { game.toggle_pause() }}
+  >
+    if @lets_pass { "Let it pass" } else if game.is_paused { "Resume" } else { "Pause" }
+  </button>
 }
 
 // A screen reader can't follow the picture, so this tells it each word that waits.
