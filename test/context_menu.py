@@ -1,4 +1,5 @@
 #!/usr/bin/env python3
+# Whatever soaks when it's pressed has to block the context menu, and nothing else may.
 # A page test can't see whether an event's default was prevented, so this asks Chromium itself.
 import html, http.server, os, re, shutil, subprocess, sys, tempfile, threading
 
@@ -15,13 +16,27 @@ const pause = () => new Promise(done => setTimeout(done, 1));
 const allowsMenu = element =>
   element.dispatchEvent(new MouseEvent("contextmenu", { bubbles: true, cancelable: true }));
 
-while (!document.querySelector("#soak")) await pause();
-const faults = [];
-for (const [selector, isAllowed] of [["#soak", false], [".sponge", false], ["h1", true]]) {
-  if (allowsMenu(document.querySelector(selector)) != isAllowed) faults.push(selector);
+async function soaksAfter(type, element) {
+  element.dispatchEvent(new PointerEvent(type, { bubbles: true, pointerId: 1, isPrimary: true }));
+  await pause();
+  return document.querySelector("#soak").ariaPressed == "true";
 }
 
-document.title = faults.length ? `the context menu is wrong on: ${faults.join(", ")}` : "ok";
+while (!document.querySelector("#soak")) await pause();
+const faults = [], soakers = [];
+for (const element of document.querySelectorAll("main *")) {
+  if (!element.isConnected) continue;
+  const blocksMenu = !allowsMenu(element), soaks = await soaksAfter("pointerdown", element);
+  await soaksAfter("pointerup", document.querySelector("main"));
+  if (soaks) soakers.push(element);
+  if (soaks != blocksMenu) faults.push(`<${element.localName} class="${element.classList}">`);
+}
+
+for (const selector of ["#soak", ".sponge"]) {
+  if (!soakers.includes(document.querySelector(selector))) faults.push(`${selector} doesn't soak`);
+}
+
+document.title = faults.length ? `${faults.length} faults, such as ${faults[0]}` : "ok";
 """
 
 
