@@ -26,6 +26,7 @@ pub view SpongeFigure() {
     style.scale="{@swelling}"
     on.pointerdown={if event.button == 0 { game.hold(:pointer(event.id)) }}
     on.pointermove={}
+    on.contextmenu.prevent={}
   >
     if game.wrung is some(said) { <Spray words={said.words}/> }
     <g class="body">
