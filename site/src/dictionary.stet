@@ -11,6 +11,7 @@ pub type Kind =
   | singular_pronoun
   | plural_pronoun
   | first_person_pronoun
+  | leading_pronoun
   | object_pronoun
   | pointing_pronoun
   | determiner
@@ -148,6 +149,7 @@ const auxiliaries = Forms {
 const singular_pronouns = listed("she he it")
 const plural_pronouns = listed("we they you")
 const first_person_pronouns = listed("I")
+const leading_pronouns: Words = singular_pronouns + plural_pronouns
 const object_pronouns = listed("me him her it us them you")
 const pointing_pronouns = listed("this that")
 const determiners = listed("the my your our his her this that a every another")
@@ -178,6 +180,7 @@ pub fn words_of(kind: Kind) -> read Words {
     :singular_pronoun => singular_pronouns
     :plural_pronoun => plural_pronouns
     :first_person_pronoun => first_person_pronouns
+    :leading_pronoun => leading_pronouns
     :object_pronoun => object_pronouns
     :pointing_pronoun => pointing_pronouns
     :determiner => determiners

@@ -96,6 +96,9 @@ pub fn ways(part: Part) -> List<Way> {
       [:thing, :word(:pairing), :subject(:singular)],
       [:thing, :word(:pairing), :subject(:plural)],
       [:thing, :word(:pairing), :subject(:first_person)],  // the vicar and I
+      [:word(:leading_pronoun), :word(:pairing), :subject(:singular)],
+      [:word(:leading_pronoun), :word(:pairing), :subject(:plural)],
+      [:word(:leading_pronoun), :word(:pairing), :subject(:first_person)],  // you and I
     ]
     :object => [
       [:thing, :second_object],

@@ -44,6 +44,10 @@ const contrasts = """
   Gran [and|but|because|] the geese are soggy
   Gran [and|but|because|] I are soggy
   [Gran and Dad|Gran and|and Dad|and geese|and I] sneeze
+  [she|her|this|that] and Dad sneeze
+  he and the geese [are|is|am] soggy
+  you and I [are|is|am] soggy
+  you [and|but|because|] I sneeze
 
   Gran wept [because Dad sneezed|because|because tickle Dad]
   Gran [says|say|sneezes] Dad snores
@@ -163,6 +167,12 @@ test "each sentence is accepted, and its near misses aren't" {
   }
 }
 
+test "of the pronouns, just six can begin a pair that's a subject" {
+  pronouns = words_in("she he it we they you I me him her us them this that")
+  expect pronouns.filter(word => checker.can_complete(words_in("why do {word} and Gran sneeze"), 0))
+    == words_in("she he it we they you")
+}
+
 // Every part that a sentence can have.
 fn all_parts() -> List<Part> {
   var parts: List<Part> = [:sentence], done = 0
@@ -213,11 +223,17 @@ test "of all the game's words, just these fill each blank" {
 }
 
 // How many readings say these parts in this many words, counting each kind of word as one choice.
-fn count_readings(parts: [Part], size: Int, edit known: Map<(List<Part>, Int), Int>) -> Int {
+fn count_readings(
+  parts: [Part],
+  size: Int,
+  without: [Part],
+  edit known: Map<(List<Part>, Int), Int>,
+) -> Int {
   if parts.is_empty() {
     return if size == 0 { 1 } else { 0 }
   }
 
+  if parts.any(part => without.has(part)) { return 0 }
   if parts is [:word(_)] {
     return if size == 1 { 1 } else { 0 }
   }
@@ -226,12 +242,12 @@ fn count_readings(parts: [Part], size: Int, edit known: Map<(List<Part>, Int), I
 
   var total = 0
   if parts is [part] {
-    for way in ways(part) { total += count_readings(way, size, edit known) }
+    for way in ways(part) { total += count_readings(way, size, without, edit known) }
   } else {
     for first_size in 0..=size {
-      firsts = count_readings(parts[..1], first_size, edit known)
+      firsts = count_readings(parts[..1], first_size, without, edit known)
       if firsts > 0 {
-        total += firsts * count_readings(parts[1..], size - first_size, edit known)
+        total += firsts * count_readings(parts[1..], size - first_size, without, edit known)
       }
     }
   }
@@ -240,12 +256,25 @@ fn count_readings(parts: [Part], size: Int, edit known: Map<(List<Part>, Int), I
   total
 }
 
+fn grammar_size(without: [Part] = []) -> List<Int> {
+  var known = Map<(List<Part>, Int), Int>(), counts = List<Int>()
+  for size in [1, 2, 3, 5, 14] {
+    counts.push(count_readings([:sentence], size, without, edit known))
+  }
+
+  counts
+}
+
 // No list of near misses is complete, so this notices any way that's added, dropped or widened. If
 // you meant to do that, add a contrast for it, and then record the new counts.
 test "the grammar is the size that it was" {
-  var known = Map<(List<Part>, Int), Int>(), counts = List<Int>()
-  for size in [1, 2, 3, 5, 14] { counts.push(count_readings([:sentence], size, edit known)) }
-  expect counts == [1, 24, 281, 15_262, 1_778_414_679_983]
+  expect grammar_size() == [1, 24, 281, 15_435, 1_836_524_818_355]
+}
+
+// A sentence is scored by its richest reading, so while its readings stay, it can't lose points.
+test "the first grammar is all still there, under the ways that have been added" {
+  added: List<Part> = [:word(:leading_pronoun)]
+  expect grammar_size(without: added) == [1, 24, 281, 15_262, 1_778_414_679_983]
 }
 
 // The search for an ending stops because of this.

@@ -4,6 +4,7 @@ import ./score { points_for_topic, points_per_depth, points_per_word }
 
 table Lesson | title: Str          | example: Str {
   statement  | "Statements"        | "the soggy vicar tickled my ferret"
+  pair       | "Pairs"             | "you and I eloped"
   order      | "Orders"            | "never trust a crumpet"
   query      | "Questions"         | "why does the moon smell like soup"
   joined     | "Side by side"      | "Gran sneezed and the shed exploded"

@@ -35,3 +35,12 @@ test "room is blamed however many more words the sentence needed" {
 test "a clause inside a clause is paid for, even if the words have a flatter reading" {
   expect Saying(said_by(:zoe, "geese like Gran who knows Dad sneezed"), "cat").points() == 160
 }
+
+fn saying_of(text: Str) -> Saying { Saying(said_by(:zoe, text), "cat") }
+
+test "a pair that's a subject may begin with a pronoun, and is plural" {
+  expect saying_of("you and I eloped again").points() == 50
+  expect saying_of("you and I am soggy").outcome == :muddle(3, :wrong_word)
+  expect saying_of("me and Gran eloped again").outcome == :muddle(0, :wrong_word)
+  expect saying_of("Gran knows you and I eloped again").points() == 100
+}
