@@ -10,6 +10,7 @@ pub type Part =
   | command
   | question
   | inversion(Form)
+  | stranded_inversion(Form)
   | clause
   | dependent_clause
   | reported_clause
@@ -57,10 +58,17 @@ pub fn ways(part: Part) -> List<Way> {
       [:inversion(:singular)],
       [:inversion(:plural)],
       [:inversion(:first_person)],
+      [:word(:asking_who), :stranded_inversion(:singular)],
+      [:word(:asking_who), :stranded_inversion(:plural)],
+      [:word(:asking_who), :stranded_inversion(:first_person)],
     ]
     :inversion(form) => [
       [:word(:auxiliary(form)), :subject(form), :predicate(:bare)],    // can worms yodel
       [:word(:being(form)), :subject(form), :complement, :trimmings],  // is it sticky
+    ]
+    :stranded_inversion(form) => [
+      // (who) can you trust
+      [:word(:auxiliary(form)), :subject(form), :stranded_verb(:bare), :trimmings],
     ]
 
     :clause => [
@@ -82,6 +90,10 @@ pub fn ways(part: Part) -> List<Way> {
     ]
 
     // This verb's object came before its clause, as in "the trifle that I just ate".
+    :stranded_verb(:bare) => [
+      [:word(:transitive(:bare))],
+      [:word(:early_adverb), :stranded_verb(:bare)],
+    ]
     :stranded_verb(form) => [
       [:word(:transitive(form))],
       [:word(:early_adverb), :stranded_verb(form)],
@@ -196,8 +208,8 @@ table height(part: Part) -> Int {
 pub table fewest_words(part: Part) -> Size {
   :sequel or :detail(_) or :second_object or :trimmings or :second_predicate(_) => 0
   :question or :clause or :reported_clause or :relative_clause(_) or :place => 2
-  :inversion(_) or :dependent_clause => 3
-  else                               => 1
+  :inversion(_) or :stranded_inversion(_) or :dependent_clause => 3
+  else => 1
 }
 
 pub proof fn needs_its_fewest_words(parts: [Part], words: [Text]) {

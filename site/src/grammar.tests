@@ -31,6 +31,17 @@ const contrasts = """
   [am|is|are] I soggy
   is [it soggy|it|soggy]
 
+  [who|why|which|] can you trust
+  what [does|do|is|let's|] she like
+  who [do|does|are|let's] we like
+  who [do|does|am|let's] I like
+  who can [you|us|] tickle
+  who can you [trust|trusts|trusted|sneeze|say|be|]
+  who can you [never just|again|very|don't|do|can] trust
+  who can you trust [today|Dad|never|and adore|and sneeze]
+  who can you trust [in the shed again|in]
+  who can you trust [if Dad sneezes|Dad sneezes]
+
   Gran [sneezes|sneeze|]
   geese [sneeze|sneezes|]
   geese [are|is|am|be] soggy
@@ -268,12 +279,15 @@ fn grammar_size(without: [Part] = []) -> List<Int> {
 // No list of near misses is complete, so this notices any way that's added, dropped or widened. If
 // you meant to do that, add a contrast for it, and then record the new counts.
 test "the grammar is the size that it was" {
-  expect grammar_size() == [1, 24, 281, 15_435, 1_836_524_818_355]
+  expect grammar_size() == [1, 24, 281, 15_461, 1_837_447_062_472]
 }
 
 // A sentence is scored by its richest reading, so while its readings stay, it can't lose points.
 test "the first grammar is all still there, under the ways that have been added" {
-  added: List<Part> = [:word(:leading_pronoun)]
+  added: List<Part> = [
+    :word(:leading_pronoun), :stranded_inversion(:singular), :stranded_inversion(:plural),
+    :stranded_inversion(:first_person),
+  ]
   expect grammar_size(without: added) == [1, 24, 281, 15_262, 1_778_414_679_983]
 }
 

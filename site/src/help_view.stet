@@ -7,6 +7,7 @@ table Lesson | title: Str          | example: Str {
   pair       | "Pairs"             | "you and I eloped"
   order      | "Orders"            | "never trust a crumpet"
   query      | "Questions"         | "why does the moon smell like soup"
+  whom       | "More questions"    | "who can you trust in the shed"
   joined     | "Side by side"      | "Gran sneezed and the shed exploded"
   relative   | "Nested: which one" | "the goose that bit Dad fainted"
   reported   | "Nested: hearsay"   | "Mum swears the lentils eloped"

@@ -44,3 +44,15 @@ test "a pair that's a subject may begin with a pronoun, and is plural" {
   expect saying_of("me and Gran eloped again").outcome == :muddle(0, :wrong_word)
   expect saying_of("Gran knows you and I eloped again").points() == 100
 }
+
+test "a question may ask for the object" {
+  for (text, written) in [
+    ("who can you trust today", "Who can you trust today?"),
+    ("who can you never trust", "Who can you never trust?"),
+  ] {
+    expect saying_of(text).points() == 50 and saying_of(text).text() == written
+  }
+
+  expect saying_of("who can you sneeze today").outcome == :muddle(3, :wrong_word)
+  expect saying_of("why can you trust today").outcome == :muddle(4, :wrong_word)
+}

@@ -2,7 +2,7 @@ part of grammar
 
 // However this part is said, it ends in trimmings.
 spec fn is_open(part: Part) -> Bool {
-  part is :sentence | :statement | :command | :question | :inversion(_)
+  part is :sentence | :statement | :command | :question | :inversion(_) | :stranded_inversion(_)
     or part is :clause | :dependent_clause | :predicate(_) | :trimmings
 }
 
