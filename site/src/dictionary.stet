@@ -22,6 +22,7 @@ pub type Kind =
   | intransitive(Form)
   | transitive(Form)
   | reporting(Form)
+  | knowing(Form)
   | seeming(Form)
   | being(Form)
   | auxiliary(Form)
@@ -102,6 +103,9 @@ const verbs_of_report = """
   understand understands understood
   """
 
+const verbs_of_knowing =
+  "know knows knew, forget forgets forgot, hear hears heard, understand understands understood"
+
 const verbs_of_seeming = "look looks looked, smell smells smelled, taste tastes tasted"
 
 data Forms { singular: Words, plural: Words, first_person: Words, bare: Words }
@@ -127,6 +131,7 @@ fn conjugate(verbs: Str) -> Forms {
 const intransitives = conjugate("{verbs_without_object}, {verbs_either_way}, {verbs_of_report}")
 const transitives = conjugate("{verbs_with_object}, {verbs_either_way}")
 const reporting_verbs = conjugate(verbs_of_report)
+const knowing_verbs = conjugate(verbs_of_knowing)
 const seeming_verbs = conjugate(verbs_of_seeming)
 
 const being_verbs = Forms {
@@ -191,6 +196,7 @@ pub fn words_of(kind: Kind) -> read Words {
     :intransitive(form) => intransitives.get(form)
     :transitive(form) => transitives.get(form)
     :reporting(form) => reporting_verbs.get(form)
+    :knowing(form) => knowing_verbs.get(form)
     :seeming(form) => seeming_verbs.get(form)
     :being(form) => being_verbs.get(form)
     :auxiliary(form) => auxiliaries.get(form)

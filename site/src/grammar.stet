@@ -14,6 +14,7 @@ pub type Part =
   | clause
   | dependent_clause
   | reported_clause
+  | reported_question
   | relative_clause(Form)
   | stranded_verb(Form)
   | subject(Form)
@@ -76,8 +77,9 @@ pub fn ways(part: Part) -> List<Way> {
       [:subject(:plural), :predicate(:plural)],
       [:subject(:first_person), :predicate(:first_person)],
     ]
-    :dependent_clause => [[:word(:subordinator), :clause]]    // because the shed leaks
+    :dependent_clause => [[:word(:subordinator), :clause]]  // because the shed leaks
     :reported_clause => [[:word(:that), :clause], [:clause]]  // (Mum says) that Dad snores
+    :reported_question => [[:word(:asking_who), :predicate(:singular)]]  // (Gran knows) who sneezed
     :relative_clause(form) => [
       [:word(:relative_pronoun), :predicate(form)],  // (the goose) who bit Dad
       [:word(:relative_pronoun), :subject(:singular), :stranded_verb(:singular), :trimmings],
@@ -154,6 +156,7 @@ pub fn ways(part: Part) -> List<Way> {
       [:word(:seeming(form)), :quality],
       [:word(:seeming(form)), :place],  // smells like soup
       [:word(:being(form)), :complement],
+      [:word(:knowing(form)), :reported_question],
     ]
     :complement => [[:object], [:quality], [:place], [:word(:early_adverb), :complement]]
     :place => [[:word(:preposition), :object]]
@@ -207,9 +210,10 @@ table height(part: Part) -> Int {
 
 pub table fewest_words(part: Part) -> Size {
   :sequel or :detail(_) or :second_object or :trimmings or :second_predicate(_) => 0
-  :question or :clause or :reported_clause or :relative_clause(_) or :place => 2
+  :question or :clause or :place => 2
+  :reported_clause or :reported_question or :relative_clause(_) => 2
   :inversion(_) or :stranded_inversion(_) or :dependent_clause => 3
-  else => 1
+  else                           => 1
 }
 
 pub proof fn needs_its_fewest_words(parts: [Part], words: [Text]) {

@@ -65,6 +65,13 @@ const contrasts = """
   geese [say|says] Dad snores
   Gran says [that|which] Dad snores
   Gran says [that Dad snores|that|that sneeze|tickle Dad]
+  Gran [knows|know|hopes|says|believes|tickles] who sneezed
+  geese [forget|forgets] what leaks
+  I [hear|hears] who sneezes
+  [understand|understands|understood] who sneezed
+  Gran knows [who|which|why|] sneezed again today
+  Gran knows who [sneezes|sneeze|]
+  Gran knows who [will never tickle Dad|can you trust|Dad tickled]
 
   the goose who [sneezes|sneeze|] wept
   the geese who [sneeze|sneezes] wept
@@ -225,6 +232,9 @@ test "of all the game's words, just these fill each blank" {
     ("why _ we sneeze", "can can't did didn't do don't might must should will won't"),
     ("why _ I sneeze", "can can't did didn't do don't might must should will won't"),
     ("I wept _ I wept", "and because but if so unless until when while"),
+    ("she _ what leaks", "forgets forgot heard hears knew knows understands understood"),
+    ("we _ what leaks", "forget forgot hear heard knew know understand understood"),
+    ("can we _ what leaks", "forget hear know understand"),
     ("I wept _ me", "behind for in like near on under with without"),
   )
   vocabulary = all_parts().flat_map(part => if part is :word(kind) { words_of(kind) } else { [] })
@@ -279,14 +289,14 @@ fn grammar_size(without: [Part] = []) -> List<Int> {
 // No list of near misses is complete, so this notices any way that's added, dropped or widened. If
 // you meant to do that, add a contrast for it, and then record the new counts.
 test "the grammar is the size that it was" {
-  expect grammar_size() == [1, 24, 281, 15_461, 1_837_447_062_472]
+  expect grammar_size() == [1, 24, 282, 15_794, 1_994_722_311_804]
 }
 
 // A sentence is scored by its richest reading, so while its readings stay, it can't lose points.
 test "the first grammar is all still there, under the ways that have been added" {
   added: List<Part> = [
-    :word(:leading_pronoun), :stranded_inversion(:singular), :stranded_inversion(:plural),
-    :stranded_inversion(:first_person),
+    :word(:leading_pronoun), :reported_question, :stranded_inversion(:singular),
+    :stranded_inversion(:plural), :stranded_inversion(:first_person),
   ]
   expect grammar_size(without: added) == [1, 24, 281, 15_262, 1_778_414_679_983]
 }

@@ -11,6 +11,7 @@ table Lesson | title: Str          | example: Str {
   joined     | "Side by side"      | "Gran sneezed and the shed exploded"
   relative   | "Nested: which one" | "the goose that bit Dad fainted"
   reported   | "Nested: hearsay"   | "Mum swears the lentils eloped"
+  known      | "Nested: hearsay"   | "Gran knows who sneezed"
   dependent  | "Nested: why/when"  | "I wept because the toaster yodelled"
 }
 

@@ -93,6 +93,7 @@ pub fn Outline.punctuate(self, words: [Text]) -> Text {
 table role_of(part: Part) -> Role? {
   :relative_clause(_) => Role.relative
   :reported_clause    => Role.reported
+  :reported_question  => Role.reported
   :dependent_clause   => Role.dependent
   else                => none
 }

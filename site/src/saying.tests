@@ -56,3 +56,13 @@ test "a question may ask for the object" {
   expect saying_of("who can you sneeze today").outcome == :muddle(3, :wrong_word)
   expect saying_of("why can you trust today").outcome == :muddle(4, :wrong_word)
 }
+
+test "what someone knows may be who did something, which is hearsay and not a question" {
+  knows = saying_of("Gran knows who sneezed loudly")
+  expect knows.points() == 80 and knows.text() == "Gran knows who sneezed loudly."
+  expect knows.outcome is :sense(shape, _)
+    and shape.clauses == [outline.Clause { role: :reported, from: 2, to: 5, depth: 1 }]
+  expect saying_of("Mum says Gran knows who sneezed loudly").points() == 160
+  expect saying_of("Gran hopes who sneezed loudly").outcome == :muddle(2, :wrong_word)
+  expect saying_of("the soggy goose knows who").outcome == :muddle(4, :out_of_room)
+}

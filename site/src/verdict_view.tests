@@ -89,3 +89,12 @@ test "a clause inside a clause gets a second bar, which is worth more" {
   expect tab.texts(css(".brace")) == ["why/when +30", "", "", "", "hearsay +60", "", ""]
   expect tab.texts(css(".term b"))[..2] == ["70", "90"]
 }
+
+test "the page takes a question inside a sentence, and shows it as hearsay" {
+  set_time_limit(2m)
+  tab = open_game()
+  splice(tab, "custard hears who")
+  player.follow_the_stars(tab)
+  expect tab.texts(css(".brace"))[0] == "hearsay +30" and tab.count(css(".marked")) == 0
+  expect tab.texts(css(".balloon"))[0].ends_with(".")
+}
