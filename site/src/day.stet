@@ -1,5 +1,7 @@
 // A game is a day of meals, with a larger sponge at each.
+import json { Json }
 import random
+import ./family { Word }
 import ./remarks
 import ./round { Round }
 import ./saying { Saying }
@@ -13,6 +15,8 @@ pub table Meal | title: Str       | capacity: Capacity | hour: Int {
   midnight     | "Midnight snack" | 14                 | 24
 }
 
+pub Meal is Json
+
 pub type Day {
   pub readonly meal: Meal,
   pub readonly round: Round,
@@ -22,6 +26,13 @@ pub type Day {
 }
   claim Int(@meal) <= @sayings.size <= Int(@meal) + 1
   claim @round.sponge.capacity == @meal.capacity
+  claim @round.topic == topic_at(@meal, @seed)
+  claim if @sayings.size > Int(@meal) { @round.sponge.words.is_empty() }
+  claim every i, said in @sayings {
+    said.words.size == Meal.all[i].capacity
+      and said.topic == topic_at(Meal.all[i], @seed)
+      and said.is_as_judged()
+  }
   // The family is always ahead of the sponge, so that new words come in from out of sight.
   claim not @round.air.needs_talk()
   // What has been said stays said.
@@ -34,10 +45,17 @@ pub fn Day.new(seed: u32) -> Day {
   Day { meal: :breakfast, round: round_for(:breakfast, seed), sayings: [], seed }
 }
 
-fn round_for(meal: Meal, seed: u32) -> Round {
+fn topic_at(meal: Meal, seed: u32) -> Text {
   var rng = random.new(seed)
-  topics = remarks.pick_topics(Meal.all.size, edit rng)
-  Round(meal.capacity, topics[Int(meal)], Int(seed) * Meal.all.size + Int(meal))
+  remarks.pick_topics(Meal.all.size, edit rng)[Int(meal)]
+}
+
+// The talk depends on how much has been soaked, so a meal that's resumed doesn't start over.
+fn round_for(meal: Meal, seed: u32, soaked: [Word] = []) -> Round {
+  proved require soaked.size < meal.capacity
+
+  talk = (soaked.size << 40) + Int(seed) * Meal.all.size + Int(meal)
+  Round(meal.capacity, topic_at(meal, seed), talk, soaked)
 }
 
 // What was wrung out at this meal, or none if the sponge is still listening.
@@ -83,4 +101,50 @@ pub fn Day.serve_next_meal(edit self) {
   if @saying() is none { return }
   @meal = @next_meal() else return
   @round = round_for(@meal, @seed)
+}
+
+// What's saved of a day. The topics, the verdicts and the points all follow from it.
+pub data Diary { seed: u32, meal: Meal, wrung: List<List<Word>>, soaked: List<Word> }
+pub Diary is Json
+
+pub fn Day.diary(self) -> Diary {
+  Diary {
+    seed: @seed,
+    meal: @meal,
+    wrung: @sayings.map(said => said.words),
+    soaked: @round.sponge.words,
+  }
+}
+
+fn Diary.could_be_true(self) -> Bool {
+  is_listening = @wrung.size == Int(@meal) and @soaked.size < @meal.capacity
+  is_wrung = @wrung.size == Int(@meal) + 1 and @soaked.is_empty()
+  (is_listening or is_wrung)
+    and @wrung.map(words => words.size) == Meal.all[..@wrung.size].map(meal => meal.capacity)
+}
+
+pub fn Day.resumed(diary: Diary) -> Day? {
+  claim match result {
+    some(day) => day.diary() == diary
+    none => not diary.could_be_true()
+  }
+
+  if not diary.could_be_true() { return none }
+  Diary { seed, meal, wrung, soaked } = diary
+  var sayings = List<Saying>()
+  for i, words in wrung { sayings.push(Saying(words, topic_at(Meal.all[i], seed))) }
+  Day { meal, round: round_for(meal, seed, soaked), sayings, seed }
+}
+
+// A reload never adds, loses or reorders a word, or changes what a saying earned.
+pub proof fn a_day_outlasts_a_reload(day: Day) {
+  claim json.try_decode<Diary>(json.encode(day.diary())) == day.diary()
+  claim if Day.resumed(day.diary()) returns resumed {
+    resumed is some(back)
+      and back.meal == day.meal
+      and back.round.topic == day.round.topic
+      and back.round.sponge == day.round.sponge
+      and back.sayings == day.sayings
+      and back.seed == day.seed
+  }
 }

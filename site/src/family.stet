@@ -12,6 +12,7 @@ pub table Speaker | title: Str {
 pub Speaker is Json
 
 pub data Word { text: Text, speaker: Speaker }
+pub Word is Json
 
 pub fn texts(words: [Word]) -> List<Text> {
   claim result.size == words.size and (every i in 0..words.size { result[i] == words[i].text })

@@ -62,10 +62,15 @@ test "the stars and the advice lead through pairs, and questions for the object 
   expect fits_next(holding("you", 4), "and") and not fits_next(holding("you", 3), "me")
   expect suggestions(holding("who can you", 4)) == ["a verb like “tickle”"]
   expect suggestions(holding("Gran knows who", 4)) == ["a verb like “sneezes”"]
-  expect fits_next(holding("Gran knows", 4), "what") and not fits_next(holding("Gran knows", 3), "what")
+  expect fits_next(holding("Gran knows", 4), "what")
+    and not fits_next(holding("Gran knows", 3), "what")
   expect not fits_next(holding("Gran hopes", 4), "what")
 
-  for text in ["she and we and I eloped", "what do you and I never hear", "forget what knew who hid"] {
+  for text in [
+    "she and we and I eloped",
+    "what do you and I never hear",
+    "forget what knew who hid",
+  ] {
     words = helpers.words_in(text)
     for count in 0..words.size {
       for capacity in count + 1..=14 {

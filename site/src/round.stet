@@ -16,11 +16,14 @@ pub type Round {
   // A sponge never stays full, because it wrings itself out.
   claim not @sponge.is_full()
 
-pub fn Round.new(capacity: Capacity, topic: Str, seed: Int) -> Round {
-  claim result.sponge.words.is_empty() and result.sponge.capacity == capacity
+pub fn Round.new(capacity: Capacity, topic: Str, seed: Int, soaked: [Word] = []) -> Round {
+  proved require soaked.size < capacity
+  claim result.sponge.words == soaked and result.sponge.capacity == capacity
   claim result.topic == topic and not result.air.needs_talk()
 
-  var round = Round { topic, sponge: Sponge(capacity), air: Air(), rng: random.new(seed) }
+  var sponge = Sponge(capacity)
+  for word in soaked { sponge.absorb(word) }
+  var round = Round { topic, sponge, air: Air(), rng: random.new(seed) }
   round.keep_talking()
   round
 }
@@ -45,7 +48,7 @@ pub fn Round.advance(edit self, distance: Size, is_holding: Bool) -> Saying? {
   spec soaked = old @soaked_by(distance, is_holding)
   claim @sponge.capacity == old @sponge.capacity and @topic == old @topic and not @air.needs_talk()
   claim (result is not none) == (soaked.size >= @sponge.capacity)
-  claim if result is some(wrung) { wrung.topic == @topic }
+  claim if result is some(wrung) { wrung.topic == @topic and wrung.is_as_judged() }
   claim match result {
     some(wrung) => wrung.words == soaked[..@sponge.capacity] and @sponge.words.is_empty()
     none => @sponge.words == soaked and @has_drifted(old self, distance)

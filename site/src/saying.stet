@@ -37,6 +37,9 @@ pub fn Saying.new(words: [Word], topic: Str) -> Saying {
   Saying { words, topic, outcome }
 }
 
+// Judging its words again would give just the same.
+pub spec fn Saying.is_as_judged(self) -> Bool { self == Saying(@words, @topic) }
+
 // This is the outline of one reading of the words, and no other reading nests more.
 spec fn is_richest(shape: Outline, words: [Text]) -> Bool {
   (any reading: Reading {
