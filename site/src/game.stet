@@ -1,6 +1,7 @@
 // The state of the game that's being played.
+import storage
 import ./choices
-import ./day { Day }
+import ./day { Day, Diary }
 import ./keepsakes
 import ./saying { Saying }
 import ./sounds
@@ -8,10 +9,13 @@ import ./sounds
 // Several keys and fingers can hold the button at once, and it's down until they've all let go.
 pub type Grip = keyboard(Text) | pointer(Int) | assisted
 
-pub var today = new_day()
+// Every tab writes here, but only reads it as it opens, so no tab disturbs another's day.
+live diary = storage.slot<Diary?>("day", none)
+
+pub var today = saved_day() else new_day()
 pub var is_wringing = false
 pub var is_reviewing = false
-pub var is_paused = false
+pub var is_paused = not @today.round.sponge.words.is_empty()
 pub var is_reading_help = false
 var grips: List<Grip> = []
 
@@ -27,6 +31,15 @@ pub live wrung = @today.saying()
 pub live passing = @today.round.air.passing()
 
 fn new_day() -> Day { Day(u32(Random.below(1 << 32))) }
+
+fn saved_day() -> Day? { Day.resumed(try @diary.value) }
+
+// This is called whenever a word is soaked or a meal begins.
+fn save_day() { @diary.set(@today.diary()) }
+
+task save_first_day {
+  if saved_day() is none { save_day() }
+}
 
 pub fn hold(grip: Grip) {
   if @wrung is not none or @grips.has(grip) { return }
@@ -66,6 +79,7 @@ fn advance(distance: Size) {
   room_before = @sponge.room()
   @today.advance(distance, @is_holding)
   if @sponge.room() < room_before { sounds.gulp(@sponge.words.size) }
+  if @sponge.room() < room_before or @wrung is not none { save_day() }
   if @wrung is some(said) { wring(said) }
 }
 
@@ -85,7 +99,12 @@ action wring(said: Saying) {
 // Goes on to the next meal, or after the last, to the day's review.
 pub fn move_on() {
   if @wrung is none or @is_wringing { return }
-  if @today.next_meal() is none { @is_reviewing = true } else { @today.serve_next_meal() }
+  if @today.next_meal() is none {
+    @is_reviewing = true
+  } else {
+    @today.serve_next_meal()
+    save_day()
+  }
 }
 
 pub fn close_review() { @is_reviewing = false }
@@ -93,6 +112,7 @@ pub fn close_review() { @is_reviewing = false }
 pub fn start_new_day() {
   @is_reviewing = false
   @today = new_day()
+  save_day()
 }
 
 task drift {
