@@ -1,3 +1,4 @@
+import widgets/dialog
 import widgets/shortcuts { Command }
 import widgets/toasts
 import widgets/tooltips
@@ -77,12 +78,6 @@ fn press_space(event: KeyEvent) {
   if not event.repeat { game.hold(:keyboard(event.key)) }
 }
 
-// The focus would go back to the help's button, where Space would open it again.
-fn close_help() {
-  game.close_help()
-  Window.focus(if game.wrung is none { "soak" } else { "verdict" })
-}
-
 view Page() {
   <main
     class="game light"
@@ -109,8 +104,9 @@ view Page() {
     </div>
     if game.is_reviewing { <DayReview/> }
     if game.is_reading_help {
-      <Help on.close={close_help()}><shortcuts.Sheet commands={commands}/></Help>
+      <Help on.close={game.close_help()}><shortcuts.Sheet commands={commands}/></Help>
     }
+    <dialog.ConfirmDialog/>
     <toasts.ToastList/>
     <tooltips.Tooltips/>
   </main>

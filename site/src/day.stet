@@ -63,6 +63,11 @@ pub fn Day.saying(self) -> Saying? { @sayings.get(Int(@meal)) }
 
 pub fn Day.next_meal(self) -> Meal? { Meal.all.get(Int(@meal) + 1) }
 
+// A word has been soaked, and the last meal hasn't been wrung.
+pub fn Day.is_under_way(self) -> Bool {
+  @sayings.size < Meal.all.size and not (@sayings.is_empty() and @round.sponge.words.is_empty())
+}
+
 pub fn Day.points(self) -> Int {
   claim result == @sayings.sum(said => said.worth())
 

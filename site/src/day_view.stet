@@ -17,6 +17,7 @@ pub view Scoreboard() {
       }
     </ol>
     <p>"Today " <b>{game.today.points().with_commas()}</b></p>
+    <button class="small" on.click={game.start_new_day()}>"New day"</button>
   </div>
 }
 

@@ -1,5 +1,6 @@
 // The state of the game that's being played.
 import storage
+import widgets/dialog
 import ./choices
 import ./day { Day, Diary }
 import ./keepsakes
@@ -59,7 +60,15 @@ pub fn open_help() {
   @grips = []
 }
 
-pub fn close_help() { @is_reading_help = false }
+pub fn close_help() {
+  @is_reading_help = false
+  return_to_play()
+}
+
+// The focus would go back to the button that opened a dialog, where Space would open it again.
+fn return_to_play() {
+  Window.focus(if @wrung is none { "soak" } else { "verdict" })
+}
 
 pub fn let_word_pass() {
   if choices.pace != :word_by_word { return }
@@ -109,14 +118,33 @@ pub fn move_on() {
 
 pub fn close_review() { @is_reviewing = false }
 
-pub fn start_new_day() {
-  @is_reviewing = false
-  @today = new_day()
-  save_day()
+pub action start_new_day() {
+  skip if running
+
+  @grips = []
+  if not @today.is_under_way() or await agrees_to_give_up() {
+    @is_reviewing = false
+    @is_paused = false
+    @waved_past = none
+    @today = new_day()
+    save_day()
+  }
+
+  return_to_play()
+}
+
+fn agrees_to_give_up() -> Bool {
+  await dialog.confirm(
+    "Give up on today?",
+    detail: "Today's words and points will be lost. The fridge and your best day stay.",
+    accept: "Start a new day",
+    decline: "Keep playing",
+    is_destructive: true,
+  )
 }
 
 task drift {
-  run while @wrung is none and not @is_paused and not @is_reading_help
+  run while @wrung is none and not @is_paused and not @is_reading_help and not start_new_day.running
 
   var last_frame = await Window.next_frame()
   loop {

@@ -1,4 +1,8 @@
+import json
 import test_tabs { BrowserTab, css, wait }
+import ./day { Meal }
+import ./family { Speaker }
+import ./helpers { said_by }
 import ./player { absorbed, open_game, passing, soak_anything, splice }
 
 with test_tabs
@@ -114,4 +118,117 @@ test "the game plays on if nothing can be saved" {
   tab.click("On to lunch")
   soak_anything(tab)
   expect absorbed(tab).size == 7
+}
+
+fn is_a_fresh_day(tab: BrowserTab) -> Bool {
+  tab.texts(css("[aria-current=step] span, .scoreboard b")) == ["Breakfast", "0"]
+    and tab.count(css(".blank")) == 5
+    and tab.is_visible("Pause")
+}
+
+fn is_asking(tab: BrowserTab) -> Bool { tab.is_visible("Give up on today?") }
+
+test "New day asks first, and leaves the fridge, the best day and the settings" {
+  tab = open_game()
+  splice(tab, "custard hears the vicar ducked")
+  tab.click("Hints")
+  tab.reload()
+  before = progress(tab)
+  tab.click("New day")
+  tab.click("Keep playing")
+  expect progress(tab) == before
+  tab.reload()
+  expect progress(tab) == before
+
+  tab.click("New day")
+  tab.click("Start a new day")
+  expect is_a_fresh_day(tab) and tab.is_focused("Hold to soak")
+  tab.reload()
+  expect is_a_fresh_day(tab) and tab.is_visible("Best day: 360") and tab.count(css(".note")) == 1
+  expect tab.attribute("Hints", "aria-pressed") == "false"
+}
+
+type Stage = untouched | one_word | paused | wringing | start_of_lunch | last_meal | finished
+
+test "New day works at any time, and asks just when the day is under way" {
+  set_time_limit(3m)
+  stage = each(Stage.all)
+  tab = open_game()
+  match stage {
+    :untouched => tab.press("p")
+    :one_word => splice(tab, "why")
+    :paused => {
+      splice(tab, "why")
+      tab.reload()
+    }
+    :wringing => splice(tab, "why does the moon smell")
+    :start_of_lunch | :last_meal | :finished => {
+      meals = ["lunch", "tea", "dinner", "midnight snack"]
+      for meal in meals[..if stage == :start_of_lunch { 1 } else { 4 }] {
+        soak_anything(tab)
+        tab.click("On to {meal}")
+      }
+
+      if stage == :finished { soak_anything(tab) }
+    }
+  }
+
+  tab.click("New day")
+  expect is_asking(tab) == (stage is not :untouched | :finished)
+  if is_asking(tab) { tab.click("Start a new day") }
+  expect is_a_fresh_day(tab) and tab.is_focused("Hold to soak")
+  first_word = tab.texts(css(".bubble"))[0]
+  wait(2800ms)
+  tab.press("space")
+  expect absorbed(tab) == [first_word]
+}
+
+test "nothing is soaked or missed while New day asks, and Space soaks afterward" {
+  tab = open_game()
+  splice(tab, "why")
+  while passing(tab) is not none { wait(100ms) }
+  tab.key_down("space")
+  tab.click("New day")
+  wait(10s)
+  if each(true, false) { tab.press("escape") } else { tab.press_in("Keep playing", "enter") }
+  expect not is_asking(tab) and player.next_word(tab) == "does" and absorbed(tab) == ["why"]
+  tab.key_up("space")
+  tab.press("space")
+  expect absorbed(tab) == ["why", "does"]
+}
+
+test "a word that was let past isn't let past on a new day" {
+  tab = open_game()
+  tab.click("Word by word")
+  wait(3s)
+  tab.click("Let it pass")
+  tab.click("New day")
+  first_word = tab.texts(css(".bubble"))[0]
+  wait(5s)
+  expect passing(tab) == first_word
+}
+
+test "the longest day comes back whole, and its scoreboard fits a phone" {
+  opening = [
+    (Speaker.pip, "geese know"),
+    (:dad, "who knows"),
+    (:zoe, "who"),
+    (:mum, "knows"),
+    (:gran, "Dad"),
+  ]
+  words = opening.flat_map(((speaker, text)) => said_by(speaker, text))
+    + said_by(:gran, "again ".repeat(7))
+  meals = Meal.all.map(meal => List.filled_by(meal.capacity, i => words[i]))
+  tab = open_game()
+  tab.store(:local, "day", json.encode(Diary {
+    seed: 1,
+    meal: :midnight,
+    wrung: meals,
+    soaked: [],
+  }))
+
+  tab.reload()
+  expect tab.texts(css(".scoreboard b")) == ["0", "800", "900", "1,000", "1,150", "3,850"]
+  tab.resize(360, 640)
+  expect not tab.overflows_horizontally(css(".scoreboard, .scoreboard ol"))
 }

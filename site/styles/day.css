@@ -1,9 +1,8 @@
 .scoreboard {
   display: flex;
-  gap: 1rem;
+  gap: 0.75rem;
   align-items: center;
-  justify-content: space-between;
-  padding: 0.3rem 1rem 0.4rem 0.5rem;
+  padding: 0.3rem 0.6rem 0.4rem 0.5rem;
   background: var(--ink);
   color: #e6dbd0;
   font-size: 0.9rem;
@@ -13,7 +12,9 @@
 .scoreboard ol { display: flex; flex-wrap: wrap; margin: 0; padding: 0; list-style: none }
 .scoreboard li { display: flex; gap: 0.4rem; margin: 0; padding: 0.1rem 0.7rem; border-radius: 1rem }
 .scoreboard li[aria-current="step"] { background: var(--sponge); color: var(--ink); font-weight: 700 }
-.scoreboard p { margin: 0 }
+.scoreboard p { flex: none; margin: 0 0 0 auto }
+.scoreboard button { flex: none; height: 1.65rem; min-height: 0; border: 1px solid; border-radius: 1rem; outline-color: var(--sponge); background: none; color: inherit }
+.scoreboard button:hover { color: var(--sponge) }
 .scoreboard p b { color: var(--sponge); font-size: 1.1rem }
 
 .review ol { padding: 0; list-style: none }
@@ -25,5 +26,7 @@
 .rank { padding: 0.6rem; border-radius: 0.7rem; background: var(--sponge); font: 700 1.3rem var(--font-heading); text-align: center }
 
 @media (max-width: 640px) {
+  .scoreboard { column-gap: 0.4rem; font-size: 0.8rem }
+  .scoreboard button { padding-inline: 0.5rem; font-size: inherit }
   .scoreboard li:not([aria-current="step"]) { display: none }
 }
