@@ -67,8 +67,9 @@ pub fn ways(part: Part) -> List<Way> {
       [:word(:auxiliary(form)), :subject(form), :predicate(:bare)],    // can worms yodel
       [:word(:being(form)), :subject(form), :complement, :trimmings],  // is it sticky
     ]
+
+    // This verb's object is what's asked for, as in "who can you trust".
     :stranded_inversion(form) => [
-      // (who) can you trust
       [:word(:auxiliary(form)), :subject(form), :stranded_verb(:bare), :trimmings],
     ]
 

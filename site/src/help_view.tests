@@ -39,3 +39,11 @@ test "Space soaks again after the help is closed" with test_tabs {
   tab.press("space")
   expect player.absorbed(tab) == ["why"]
 }
+
+test "the help shows a pair, a question for the object, and one inside a sentence" with test_tabs {
+  tab = open_game()
+  tab.click("How to play")
+  for example in ["you and I eloped", "who can you trust in the shed", "Gran knows who sneezed"] {
+    expect tab.is_visible(example)
+  }
+}
