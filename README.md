@@ -15,7 +15,7 @@ readers.
 
     stet run --watch    # serves the page, and needs Node 22.15 or later
     stet prove
-    stet test
+    stet test --scripts
 
 It's written in Stet, whose pages are experimental. It has only been tried in Chromium.
 
@@ -29,7 +29,17 @@ It's written in Stet, whose pages are experimental. It has only been tried in Ch
   the talk waits for the answer. The fridge, the best day and the settings stay.
 - Each open tab plays its own day. A reload gets the one in which a word was last soaked, or a meal
   last begun, in any tab.
-- A saved day that can't be read gives a new day. The game still plays if nothing can be saved.
+- A saved day that can't be read gives a new day. The game still plays if nothing can be saved, and
+  says so once. A reload then gets the last day that could be.
+- Only the words are saved, and the topics and points are worked out again. So a release that changes
+  the topics or the scoring changes them for a saved day too.
+
+## The fridge
+
+Notes with equal points are in the order that they were pinned, and Undo puts one back in its old
+place. If a saved note can't be read or earned nothing, it's left out, and the fridge says so until
+it has been saved and read again. Of the rest, the best six stay, and a repeated saying once, at its
+best.
 
 ## The grammar
 
@@ -63,14 +73,23 @@ show that a call ends without a panic.
 - Proved: A saying's text, which the speech bubble, the review and the fridge use, is its words in
   order, but for commas, capitals and a mark at the end.
 - Only tested: That keys, pointers and fingers hold and let go, and how far the talk moves in a frame.
-  Where the commas and the capital go, and which mark ends a sentence.
+  Where the commas and the capital go, and which mark ends a sentence. That whatever soaks blocks the
+  context menu, for which test/context_menu.py needs Python and Chromium.
+
+**A reload never changes the words or the points** (day.stet, game.stet).
+
+- Proved: Any day can be written as JSON and resumed. It then has the same meal, topics, soaked words
+  and sayings, with the same speakers, verdicts and points.
+- Only tested: That the page saves after each word and each new meal, and resumes that day as it opens.
+  The pause, the new remarks, several tabs, damaged or refused saves, and "New day".
 
 **Whatever fits the grammar is accepted, and nothing else is** (checker.stet, saying.stet).
 
 - Proved: Just that. "Fits" is defined in grammar.stet, apart from the search that decides it.
 - Only tested: The grammar and the dictionary themselves, which the proofs take as given. In
   grammar.tests, every way of saying something has to be used by an example, which comes with near
-  misses. A count of the grammar's readings notices a way that's added or dropped.
+  misses. A count of the grammar's readings notices a way that's added or dropped. A second count,
+  without the ways that were added later, notices if an older sentence loses a reading.
 
 **A rejected sentence is marked at the first word where it could no longer be completed**
 (checker.stet, saying.stet, hints.stet).
@@ -107,7 +126,7 @@ show that a call ends without a panic.
 - Proved: Of the notes that were read from a save, each that earned something is up at its best, unless
   six others are as good. No other is up, and the fridge knows if any was unreadable or earned nothing.
 - Only tested: Finding the notes in a damaged save, that equals keep their saved order, and that the
-  player is told. The message lasts until the page is opened with a save that's whole.
+  player is told.
 - Only tested: That each sentence is offered to the fridge, that a note's button takes down that note,
   that a turn outlasts being saved, and that the fridge and the best day are saved.
 
