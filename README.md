@@ -19,16 +19,53 @@ readers.
 
 It's written in Stet, whose pages are experimental. It has only been tried in Chromium.
 
+## Set menus
+
+An ordinary day's talk never ends. A set menu is a day with a number from 1 to 99999999, which fixes
+its topics and all its remarks. Everyone who plays it hears the same words from the same people in the
+same order, whatever their pace, soaking, seconds or reloads. Both kinds share the fridge and best day.
+
+- Its meals have 10, 15, 15, 20 and 20 remarks, shared equally among the family. Each meal's talk
+  mentions its topic, and offers a way to fill the sponge with a sentence. The page counts the remarks
+  whose first word has yet to reach the sponge.
+- "Today's menu" starts the one numbered by the local date, as in 20270108, even if it's already in
+  play. An address ending `?menu=42` starts menu 42, or resumes it if that's the saved day, finished or
+  not. Starting one asks first whenever "New day" would.
+- A link acts once, since the page takes the query off its address. A number is written in digits
+  alone. A bad one is reported, and changes nothing.
+- A menu's review offers "Play it again" and "Copy result", which copies the number, each meal's
+  points, the total and the link, and no sayings.
+- Once the meal's last word has passed or been soaked, the sponge wrings out what it has. A sentence
+  is scored and pinned as usual, however short. Anything else is marked at the first word where it
+  couldn't be completed in the sponge's full room. If every word fitted, or there are none, the first
+  empty place is marked, and the page says that the talk ran out.
+- Stars and advice don't look ahead at the talk.
+
+## Seconds
+
+- Each verdict offers "Seconds, please". No day has more than three, and they can all go on one meal.
+- It serves the meal again, with the same topic and an empty sponge. A menu repeats its talk, and an
+  ordinary day has new remarks. The day is unfinished until that helping is wrung.
+- A meal's best helping counts, and the earlier on a tie, so seconds never lower a day's points. The
+  scoreboard, the review and the best day use that one. The verdict shows the latest, and says if an
+  earlier one still counts.
+- Every helping that's a sentence is offered to the fridge, once.
+- Each helping starts with the talk and the soak button in view.
+
 ## Keeping the day
 
-- A reload or a later visit brings back the meal, the topics, the sayings so far and the words in the
-  sponge. It never adds, loses or reorders a word, or changes what a saying earned.
-- A wrung meal shows its verdict again, and isn't offered to the fridge again. A meal with words in the
-  sponge comes back paused, and goes on with new remarks. One with none begins again.
-- "New day" works at any time. It asks first if the day is unfinished and a word has been soaked, and
-  the talk waits for the answer. The fridge, the best day and the settings stay.
-- Each open tab plays its own day. A reload gets the one in which a word was last soaked, or a meal
-  last begun, in any tab.
+- A reload or a later visit brings back the menu's number, the meal, the topics, the helpings that
+  count, the seconds left and the words in the sponge. It never adds, loses or reorders a word, or
+  changes what a saying earned.
+- A wrung helping shows its verdict again, and isn't offered to the fridge again. One with words in the
+  sponge comes back paused. An ordinary day then goes on with new remarks, and a menu from the word
+  after the last one soaked. One with none begins again.
+- "New day" works at any time, and gives an ordinary day. It asks first if the day is unfinished and a
+  word has been soaked or a helping wrung, even an empty one. The talk waits for the answer. The
+  fridge, the best day and the settings stay.
+- Each open tab plays its own day. A reload gets the one in which a word was last soaked, or a helping
+  last begun or wrung, in any tab.
+- A day that was saved before there were menus comes back as an ordinary day, with three seconds.
 - A saved day that can't be read gives a new day. The game still plays if nothing can be saved, and
   says so once. A reload then gets the last day that could be.
 - Only the words are saved, and the topics and points are worked out again. So a release that changes
