@@ -29,18 +29,23 @@ pub spec fn are_the_readings(readings: [Reading], parts: [Part], words: [Text]) 
     })
 }
 
-pub type Verdict = accepted(List<Reading>) | rejected(at: Size)
+pub type Verdict = accepted(List<Reading>) | rejected(at: Size) | unfinished
 
 // After this word, no way of filling the sponge gave a sentence. After each earlier word, some did.
-pub spec fn is_first_dead_end(words: [Text], at: Size) -> Bool {
+pub spec fn is_first_dead_end(words: [Text], capacity: Int, at: Size) -> Bool {
   at < words.size
-    and not can_be_completed(words[..at + 1], words.size - at - 1)
-    and (every count in 1..=at { can_be_completed(words[..count], words.size - count) })
+    and not can_be_completed(words[..at + 1], capacity - at - 1)
+    and all_fitted(words[..at], capacity)
 }
 
-// Judges the words of a full sponge.
-pub fn judge(words: [Text]) -> Verdict {
-  require words.size > 0
+// After each of these words, there was still a way to fill the sponge with a sentence.
+pub spec fn all_fitted(words: [Text], capacity: Int) -> Bool {
+  every count in 1..=words.size { can_be_completed(words[..count], capacity - count) }
+}
+
+// Judges the words of a sponge that has `spare` places still empty.
+pub fn judge(words: [Text], spare: Size = 0) -> Verdict {
+  require words.size + spare > 0
 
   // Whatever fits the grammar is accepted, and nothing else is.
   claim (result is :accepted(_)) == is_sentence(words)
@@ -48,15 +53,17 @@ pub fn judge(words: [Text]) -> Verdict {
     readings.size > 0 and are_the_readings(readings, [:sentence], words)
   }
 
-  claim if result is :rejected(at) { is_first_dead_end(words, at) }
+  claim if result is :rejected(at) { is_first_dead_end(words, words.size + spare, at) }
+  claim if result is :unfinished { spare > 0 and all_fitted(words, words.size + spare) }
 
   readings = readings_of([:sentence], words)
   if readings.size > 0 { return :accepted(readings) }
-  for at in 0..words.size - 1 {
-    if not can_complete(words[..at + 1], words.size - at - 1) { return :rejected(at) }
+  for at in 0..words.size {
+    room = words.size + spare - at - 1
+    if room == 0 or not can_complete(words[..at + 1], room) { return :rejected(at) }
   }
 
-  :rejected(words.size - 1)
+  :unfinished
 }
 
 pub fn can_complete(words: [Text], room: Size) -> Bool {

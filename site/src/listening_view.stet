@@ -16,13 +16,7 @@ pub view Listening() {
     </p>
     <ol class="words" aria-label="Absorbed words" aria-live="polite">
       for at in 0..game.sponge.capacity {
-        <li>
-          if at < game.sponge.words.size {
-            <SplicedWord words={game.sponge.words} at={at}/>
-          } else {
-            <span class="blank"></span>
-          }
-        </li>
+        <li><Place words={game.sponge.words} at={at}/></li>
       }
     </ol>
     <footer>
@@ -77,14 +71,16 @@ view Advice() {
   </p>
 }
 
-// A word is labeled with its speaker wherever the speaker changes.
-pub view SplicedWord(words: [Word], at: Int) {
-  word = words.get(at) else return
-
-  if words.get(at - 1)?.speaker != word.speaker {
-    <small class="who by-{word.speaker.name}">{word.speaker.title}</small>
+// One place in the sponge. A word is labeled with its speaker wherever the speaker changes.
+pub view Place(words: [Word], at: Int) {
+  if words.get(at) is some(word) {
+    if words.get(at - 1)?.speaker != word.speaker {
+      <small class="who by-{word.speaker.name}">{word.speaker.title}</small>
+    }
+    <span class="word by-{word.speaker.name}">{word.text}</span>
+  } else {
+    <span class="blank"></span>
   }
-  <span class="word by-{word.speaker.name}">{word.text}</span>
 }
 
 // The page as a whole hears Space, and hears each key and pointer let go. Listening for moves makes

@@ -5,40 +5,53 @@ import ./grammar { begins_a_sentence, can_be_completed, is_sentence }
 import ./outline { Outline }
 import ./score { Score, mentions, people_quoted, total_depth }
 
-pub type Trouble = wrong_word | out_of_room
+pub type Trouble = wrong_word | out_of_room | out_of_talk
 
 pub type Outcome = sense(outline: Outline, score: Score) | muddle(at: Size, trouble: Trouble)
 
 pub type Saying {
   pub readonly words: List<Word>,
+  // The places that were still empty, if the talk ran out.
+  pub readonly spare: Size,
   pub readonly topic: Text,
   pub readonly outcome: Outcome,
 }
-  claim @words.size > 0
-  claim if @outcome is :sense(shape, earned) { earned.is_for(@words, shape.clauses, @topic) }
+  claim @words.size + @spare > 0
+  claim if @outcome is :sense(shape, earned) {
+    @words.size > 0 and earned.is_for(@words, shape.clauses, @topic)
+  }
 
-pub fn Saying.new(words: [Word], topic: Str) -> Saying {
-  require words.size > 0
-  claim result.words == words and result.topic == topic
+pub fn Saying.new(words: [Word], topic: Str, spare: Size = 0) -> Saying {
+  require words.size + spare > 0
+  claim result.words == words and result.topic == topic and result.spare == spare
   claim (result.outcome is :sense(_, _)) == is_sentence(texts(words))
   claim if result.outcome is :sense(shape, _) { shape.has_the_clauses_of(texts(words)) }
   claim if result.outcome is :sense(shape, _) { is_richest(shape, texts(words)) }
-  claim if result.outcome is :muddle(at, _) { checker.is_first_dead_end(texts(words), at) }
-  claim if result.outcome is :muddle(at, trouble) { is_to_blame(trouble, texts(words), at) }
+  claim if result.outcome is :muddle(at, trouble) {
+    if trouble == :out_of_talk {
+      at == words.size and spare > 0 and checker.all_fitted(texts(words), words.size + spare)
+    } else {
+      checker.is_first_dead_end(texts(words), words.size + spare, at)
+        and is_to_blame(trouble, texts(words), words.size + spare, at)
+    }
+  }
 
-  outcome: Outcome = match checker.judge(texts(words)) {
+  outcome: Outcome = match checker.judge(texts(words), spare) {
     :accepted(readings) => {
       shape = richest_outline(readings, texts(words))
       :sense(shape, Score(words, shape.clauses, topic))
     }
-    :rejected(at) => :muddle(at, trouble_at(texts(words), at))
+    :rejected(at) => :muddle(at, trouble_at(texts(words), words.size + spare, at))
+    :unfinished => :muddle(words.size, :out_of_talk)
   }
 
-  Saying { words, topic, outcome }
+  Saying { words, spare, topic, outcome }
 }
 
+pub fn Saying.capacity(self) -> Int { @words.size + @spare }
+
 // Judging its words again would give just the same.
-pub spec fn Saying.is_as_judged(self) -> Bool { self == Saying(@words, @topic) }
+pub spec fn Saying.is_as_judged(self) -> Bool { self == Saying(@words, @topic, @spare) }
 
 // This is the outline of one reading of the words, and no other reading nests more.
 spec fn is_richest(shape: Outline, words: [Text]) -> Bool {
@@ -67,21 +80,22 @@ fn richest_outline(readings: [Reading], words: [Text]) -> Outline {
 
 // A word is blamed if no sponge could have gone on from it, and the room if only a larger one
 // could.
-spec fn is_to_blame(trouble: Trouble, words: [Text], at: Size) -> Bool {
+spec fn is_to_blame(trouble: Trouble, words: [Text], capacity: Int, at: Size) -> Bool {
   if at >= words.size { return false }
   said = words[..at + 1]
   match trouble {
     :wrong_word => not begins_a_sentence(said)
     :out_of_room => begins_a_sentence(said)
-      and (every room in 0..words.size - at { not can_be_completed(said, room) })
+      and (every room in 0..capacity - at { not can_be_completed(said, room) })
+    :out_of_talk => false
   }
 }
 
-fn trouble_at(words: [Text], at: Size) -> Trouble {
-  proved require checker.is_first_dead_end(words, at)
-  claim is_to_blame(result, words, at)
+fn trouble_at(words: [Text], capacity: Size, at: Size) -> Trouble {
+  proved require words.size <= capacity and checker.is_first_dead_end(words, capacity, at)
+  claim is_to_blame(result, words, capacity, at)
 
-  proof grammar.less_room_never_helps(words[..at + 1], words.size - at - 1)
+  proof grammar.less_room_never_helps(words[..at + 1], capacity - at - 1)
   if checker.can_begin(words[..at + 1]) { :out_of_room } else { :wrong_word }
 }
 

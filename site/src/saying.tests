@@ -66,3 +66,29 @@ test "what someone knows may be who did something, which is hearsay and not a qu
   expect saying_of("Gran hopes who sneezed loudly").outcome == :muddle(2, :wrong_word)
   expect saying_of("the soggy goose knows who").outcome == :muddle(4, :out_of_room)
 }
+
+fn cut_short(text: Str, capacity: Size) -> Saying {
+  words = said_by(:zoe, text)
+  Saying(words, "cat", spare: capacity - words.size)
+}
+
+test "a sentence that leaves the sponge part empty is scored as usual" {
+  expect cut_short("the goose sneezed", 7).points() == 30
+  expect cut_short("the goose sneezed", 7).text() == "The goose sneezed."
+  expect cut_short("Gran knows who sneezed", 7).points() == 70
+  expect cut_short("duck", 14).points() == 10
+}
+
+test "a muddle that was cut short is marked by the sponge's full room" {
+  (text, capacity, at, trouble) = each(
+    ("", 5, 0, Trouble.out_of_talk),
+    ("the soggy goose", 7, 3, Trouble.out_of_talk),
+    ("the goose sneezed because", 7, 4, Trouble.out_of_talk),
+    ("the goose sneezed because", 6, 4, Trouble.out_of_talk),
+    ("the goose sneezed because", 5, 3, Trouble.out_of_room),
+    ("the goose sneeze loudly", 7, 2, Trouble.wrong_word),
+    ("the goose sneeze", 7, 2, Trouble.wrong_word),
+  )
+  expect cut_short(text, capacity).outcome == :muddle(at, trouble)
+  expect cut_short(text, capacity).points() == 0
+}

@@ -1,7 +1,7 @@
 // The panel under the picture once the sponge has been wrung.
 import ./game
 import ./keepsakes
-import ./listening_view { SplicedWord }
+import ./listening_view { Place }
 import ./outline { Clause }
 import ./saying { Saying, Trouble }
 import ./score { Score }
@@ -53,22 +53,25 @@ table praise(speakers: Int, nesting: Int) -> Str {
 }
 
 fn explain(said: Saying, at: Size, trouble: Trouble) -> Text {
+  if trouble == :out_of_talk { return "The talk ran out before the sponge had a sentence." }
   word = said.words[at].text
-  room = said.words.size - at - 1
+  room = said.capacity() - at - 1
   match trouble {
     :wrong_word if at == 0 => "In the sponge's grammar, no sentence begins with “{word}”."
     :wrong_word => "All was well until “{word}”, which can't go there in the sponge's grammar."
     :out_of_room if room == 0 => "The sponge filled up at “{word}”, with the sentence unfinished."
-    :out_of_room => "After “{word}” there was room for {room.with_noun("word", "words")}, and the sentence needed more."
+    else => "After “{word}” there was room for {room.with_noun("word", "words")}, and the sentence needed more."
   }
 }
 
 view WrungWords(said: Saying) {
+  places = if said.outcome is :sense(_, _) { said.words.size } else { said.capacity() }
+
   <ol class="words" aria-label="Wrung words">
-    for at in 0..said.words.size {
+    for at in 0..places {
       is_marked = said.outcome is :muddle(marked, _) and marked == at
-      <li class.marked={is_marked} style.animation-delay="{700 * at / said.words.size}ms">
-        <SplicedWord words={said.words} at={at}/>
+      <li class.marked={is_marked} style.animation-delay="{700 * at / places}ms">
+        <Place words={said.words} at={at}/>
         if is_marked { <span class="pointer">"▲ here"</span> }
         if said.outcome is :sense(shape, _) {
           for clause in shape.clauses.filter(clause => clause.covers(at)) key clause.depth {

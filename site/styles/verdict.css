@@ -37,6 +37,7 @@
 .verdict header { display: flex; flex-wrap: wrap; gap: 0.3rem 1rem; align-items: center; justify-content: space-between }
 .verdict .words li { animation: plop 0.3s backwards }
 .verdict .words .marked .word { border-color: var(--wrong); background: var(--wrong); color: white; rotate: -4deg }
+.verdict .words .marked .blank { border-color: var(--wrong); rotate: -4deg }
 .verdict .pointer { color: var(--wrong); font-size: 0.8rem; font-weight: 700; text-align: center }
 
 .brace {
