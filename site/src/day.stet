@@ -17,32 +17,67 @@ pub table Meal | title: Str       | capacity: Capacity | hour: Int {
 
 pub Meal is Json
 
+pub const seconds_a_day = 3
+
+pub type SecondsLeft = Int where 0 <= it <= seconds_a_day
+
+// How the meal's latest helping stands. It's outdone if an earlier one earned as much.
+pub type Helping = soaking | counts | outdone(Saying)
+
 pub type Day {
   pub readonly meal: Meal,
   pub readonly round: Round,
-  // There's one for each meal at which the sponge has been wrung.
+  // The helping that counts, for each meal at which the sponge has been wrung.
   pub readonly sayings: List<Saying>,
+  pub readonly helping: Helping,
+  pub readonly seconds_left: SecondsLeft,
   seed: u32,
 }
   claim Int(@meal) <= @sayings.size <= Int(@meal) + 1
   claim @round.sponge.capacity == @meal.capacity
   claim @round.topic == topic_at(@meal, @seed)
-  claim if @sayings.size > Int(@meal) { @round.sponge.words.is_empty() }
-  claim every i, said in @sayings {
-    said.words.size == Meal.all[i].capacity
-      and said.topic == topic_at(Meal.all[i], @seed)
-      and said.is_as_judged()
+  claim if @helping != :soaking {
+    @sayings.size > Int(@meal) and @round.sponge.words.is_empty()
   }
+  claim every i, said in @sayings { is_said_at(said, Meal.all[i], @seed) }
+  claim if @helping is :outdone(said) { is_said_at(said, @meal, @seed) }
   // The family is always ahead of the sponge, so that new words come in from out of sight.
   claim not @round.air.needs_talk()
-  // What has been said stays said.
-  claim every method { (old @sayings).is_prefix_of(@sayings) }
+  // What has been said stays said, unless a later helping of the same meal earns more.
+  claim every method {
+    @sayings.size >= old @sayings.size
+      and (every i, said in old @sayings {
+        @sayings[i] == said or (i == Int(old @meal) and @sayings[i].worth() > said.worth())
+      })
+  }
+  // Seconds never lower a day's points.
+  claim every method { @worth() >= old @worth() }
+  // A meal is only served again at the cost of one of the day's seconds, which never come back.
+  claim every method {
+    is_served_again = @meal == old @meal and @helping == :soaking and old @helping != :soaking
+    Int(@meal) >= Int(old @meal)
+      and @seconds_left == old @seconds_left - (if is_served_again { 1 } else { 0 })
+  }
+
+spec fn is_said_at(said: Saying, meal: Meal, seed: u32) -> Bool {
+  said.words.size == meal.capacity
+    and said.spare == 0
+    and said.topic == topic_at(meal, seed)
+    and said.is_as_judged()
+}
 
 pub fn Day.new(seed: u32) -> Day {
   claim result.meal == :breakfast and result.sayings.is_empty()
-  claim result.round.sponge.words.is_empty()
+  claim result.round.sponge.words.is_empty() and result.seconds_left == 3
 
-  Day { meal: :breakfast, round: round_for(:breakfast, seed), sayings: [], seed }
+  Day {
+    meal: :breakfast,
+    round: round_for(:breakfast, seed, seconds_a_day),
+    sayings: [],
+    helping: :soaking,
+    seconds_left: seconds_a_day,
+    seed,
+  }
 }
 
 fn topic_at(meal: Meal, seed: u32) -> Text {
@@ -50,32 +85,48 @@ fn topic_at(meal: Meal, seed: u32) -> Text {
   remarks.pick_topics(Meal.all.size, edit rng)[Int(meal)]
 }
 
-// The talk depends on how much has been soaked, so a meal that's resumed doesn't start over.
-fn round_for(meal: Meal, seed: u32, soaked: [Word] = []) -> Round {
+// The talk depends on the seconds taken and on how much has been soaked, so a meal that's served
+// again or resumed doesn't start over.
+fn round_for(meal: Meal, seed: u32, seconds_left: SecondsLeft, soaked: [Word] = []) -> Round {
   proved require soaked.size < meal.capacity
 
-  talk = (soaked.size << 40) + Int(seed) * Meal.all.size + Int(meal)
+  seconds_taken = seconds_a_day - seconds_left
+  talk = (seconds_taken << 48) + (soaked.size << 40) + Int(seed) * Meal.all.size + Int(meal)
   Round(meal.capacity, topic_at(meal, seed), talk, soaked)
 }
 
-// What was wrung out at this meal, or none if the sponge is still listening.
-pub fn Day.saying(self) -> Saying? { @sayings.get(Int(@meal)) }
+// What this meal's latest helping wrung out, or none if the sponge is still listening.
+pub fn Day.saying(self) -> Saying? {
+  match @helping {
+    :soaking => none
+    :counts => @sayings[Int(@meal)]
+    :outdone(said) => said
+  }
+}
+
+// The earlier helping of this meal that counts in place of the latest, if there is one.
+pub fn Day.earlier_saying(self) -> Saying? {
+  if @helping == :counts { none } else { @sayings.get(Int(@meal)) }
+}
 
 pub fn Day.next_meal(self) -> Meal? { Meal.all.get(Int(@meal) + 1) }
 
-// A word has been soaked, and the last meal hasn't been wrung.
+// Something has been soaked or wrung, and there's still a helping to wring.
 pub fn Day.is_under_way(self) -> Bool {
-  @sayings.size < Meal.all.size and not (@sayings.is_empty() and @round.sponge.words.is_empty())
+  is_finished = @next_meal() is none and @helping != :soaking
+  not is_finished and not (@sayings.is_empty() and @round.sponge.words.is_empty())
 }
 
+pub spec fn Day.worth(self) -> Int { @sayings.sum(said => said.worth()) }
+
 pub fn Day.points(self) -> Int {
-  claim result == @sayings.sum(said => said.worth())
+  claim result == @worth()
 
   @sayings.sum(said => said.points())
 }
 
 pub fn Day.advance(edit self, distance: Size, is_holding: Bool) {
-  // The sponge holds just what it has soaked up, until that fills it and becomes this meal's
+  // The sponge holds just what it has soaked up, until that fills it and becomes this helping's
   // saying.
   spec soaked = old @round.soaked_by(distance, is_holding)
   claim if old @saying() is not none {
@@ -88,10 +139,45 @@ pub fn Day.advance(edit self, distance: Size, is_holding: Bool) {
     @round.sponge.words == soaked and @round.has_drifted(old @round, distance)
   }
 
+  // The meal's best helping counts, and the earlier on a tie.
+  claim if old @saying() is none and @saying() is some(said) {
+    if old @sayings.get(Int(@meal)) is some(earlier) and earlier.worth() >= said.worth() {
+      @sayings == old @sayings and @earlier_saying() == earlier
+    } else {
+      @sayings[Int(@meal)] == said and @earlier_saying() is none
+    }
+  } else {
+    @sayings == old @sayings
+  }
+
   claim @meal == old @meal and @round.topic == old @round.topic
 
-  if @saying() is not none { return }
-  if @round.advance(distance, is_holding) is some(wrung) { @sayings.push(wrung) }
+  if @helping != :soaking { return }
+  wrung = @round.advance(distance, is_holding) else return
+  if @sayings.size == Int(@meal) {
+    @sayings.push(wrung)
+    @helping = :counts
+  } else if wrung.points() > @sayings[Int(@meal)].points() {
+    @sayings[Int(@meal)] = wrung
+    @helping = :counts
+  } else {
+    @helping = :outdone(wrung)
+  }
+}
+
+// Does nothing until the sponge has been wrung, or once the day's seconds have gone.
+pub fn Day.serve_seconds(edit self) {
+  claim @sayings == old @sayings and @meal == old @meal and @round.topic == old @round.topic
+  claim if old @saying() is none or old @seconds_left == 0 {
+    identical(self, old self)
+  } else {
+    @saying() is none and @round.sponge.words.is_empty() and @seconds_left == old @seconds_left - 1
+  }
+
+  if @helping == :soaking or @seconds_left == 0 { return }
+  @seconds_left -= 1
+  @helping = :soaking
+  @round = round_for(@meal, @seed, @seconds_left)
 }
 
 // Does nothing until the sponge has been wrung, so no meal can be skipped.
@@ -100,31 +186,58 @@ pub fn Day.serve_next_meal(edit self) {
   claim if old @saying() is none or old @meal == :midnight {
     identical(self, old self)
   } else {
-    Int(@meal) == Int(old @meal) + 1 and @round.sponge.words.is_empty()
+    Int(@meal) == Int(old @meal) + 1 and @saying() is none and @round.sponge.words.is_empty()
   }
 
-  if @saying() is none { return }
+  if @helping == :soaking { return }
   @meal = @next_meal() else return
-  @round = round_for(@meal, @seed)
+  @helping = :soaking
+  @round = round_for(@meal, @seed, @seconds_left)
 }
 
 // What's saved of a day. The topics, the verdicts and the points all follow from it.
-pub data Diary { seed: u32, meal: Meal, wrung: List<List<Word>>, soaked: List<Word> }
+pub data Diary {
+  seed: u32,
+  meal: Meal,
+  wrung: List<List<Word>>,
+  soaked: List<Word>,
+  seconds_left: SecondsLeft = 3,
+  // The latest helping, if an earlier one of the same meal counts in its place.
+  retry: Retry? = none,
+}
+
 pub Diary is Json
 
+pub type Retry = soaking | outdone(List<Word>)
+pub Retry is Json
+
 pub fn Day.diary(self) -> Diary {
+  retry: Retry? = match @helping {
+    :soaking if @sayings.size > Int(@meal) => :soaking
+    :outdone(said) => :outdone(said.words)
+    else => none
+  }
+
   Diary {
     seed: @seed,
     meal: @meal,
     wrung: @sayings.map(said => said.words),
     soaked: @round.sponge.words,
+    seconds_left: @seconds_left,
+    retry,
   }
 }
 
 fn Diary.could_be_true(self) -> Bool {
-  is_listening = @wrung.size == Int(@meal) and @soaked.size < @meal.capacity
-  is_wrung = @wrung.size == Int(@meal) + 1 and @soaked.is_empty()
-  (is_listening or is_wrung)
+  has_wrung = @wrung.size == Int(@meal) + 1
+  fits_the_meal = match @retry {
+    none => @wrung.size == Int(@meal) or (has_wrung and @soaked.is_empty())
+    some(:soaking) => has_wrung
+    some(:outdone(words)) => has_wrung and @soaked.is_empty() and words.size == @meal.capacity
+  }
+
+  fits_the_meal
+    and @soaked.size < @meal.capacity
     and @wrung.map(words => words.size) == Meal.all[..@wrung.size].map(meal => meal.capacity)
 }
 
@@ -135,13 +248,21 @@ pub fn Day.resumed(diary: Diary) -> Day? {
   }
 
   if not diary.could_be_true() { return none }
-  Diary { seed, meal, wrung, soaked } = diary
+  Diary { seed, meal, wrung, soaked, seconds_left, retry } = diary
   var sayings = List<Saying>()
   for i, words in wrung { sayings.push(Saying(words, topic_at(Meal.all[i], seed))) }
-  Day { meal, round: round_for(meal, seed, soaked), sayings, seed }
+  helping: Helping = match retry {
+    some(:outdone(words)) => :outdone(Saying(words, topic_at(meal, seed)))
+    none if wrung.size > Int(meal) => :counts
+    else => :soaking
+  }
+
+  round = round_for(meal, seed, seconds_left, soaked)
+  Day { meal, round, sayings, helping, seconds_left, seed }
 }
 
-// A reload never adds, loses or reorders a word, or changes what a saying earned.
+// A reload never adds, loses or reorders a word, changes what a saying earned, or gives a second
+// back.
 pub proof fn a_day_outlasts_a_reload(day: Day) {
   claim json.try_decode<Diary>(json.encode(day.diary())) == day.diary()
   claim if Day.resumed(day.diary()) returns resumed {
@@ -150,6 +271,8 @@ pub proof fn a_day_outlasts_a_reload(day: Day) {
       and back.round.topic == day.round.topic
       and back.round.sponge == day.round.sponge
       and back.sayings == day.sayings
+      and back.helping == day.helping
+      and back.seconds_left == day.seconds_left
       and back.seed == day.seed
   }
 }

@@ -1,4 +1,6 @@
 import ./family
+import ./helpers { said_by }
+import ./hints
 
 fn fill(edit day: Day) {
   while day.saying() is none { day.advance(50, true) }
@@ -80,4 +82,104 @@ test "a diary that no day could have written gives none" {
     wrung.words().list().map(size => List.filled(size.to_int() else panic("it's a number"), word))
   diary = Diary { seed: 1, meal, wrung: sayings, soaked: List.filled(soaked, word) }
   expect (Day.resumed(diary) is not none) == is_a_day
+}
+
+test "a diary whose latest helping makes no sense gives none" {
+  five = said_by(:pip, "geese geese geese geese geese")
+  (meals_wrung, soaked, retry, is_a_day) = each(
+    (1, 4, Retry.soaking, true),
+    (1, 5, Retry.soaking, false),
+    (0, 0, Retry.soaking, false),
+    (1, 0, Retry.outdone(five), true),
+    (1, 1, Retry.outdone(five), false),
+    (0, 0, Retry.outdone(five), false),
+    (1, 0, Retry.outdone(five[..4]), false),
+  )
+  wrung = List.filled(meals_wrung, five)
+  diary = Diary { seed: 1, meal: :breakfast, wrung, soaked: five[..soaked], seconds_left: 2, retry }
+  expect (Day.resumed(diary) is not none) == is_a_day
+}
+
+test "seconds have the same topic and new remarks, and there are three a day" {
+  var day = Day(each(1, 2, 3)), talks: List<List<Word>> = [talk_of(day)]
+  topic = day.round.topic
+  for left in [2, 1, 0] {
+    fill(edit day)
+    day.serve_seconds()
+    day.serve_seconds()
+    expect day.seconds_left == left and day.saying() is none and day.round.sponge.words.is_empty()
+    expect day.meal == :breakfast and day.round.topic == topic and not talks.has(talk_of(day))
+    talks.push(talk_of(day))
+  }
+
+  fill(edit day)
+  day.serve_seconds()
+  expect day.saying() is not none
+  day.serve_next_meal()
+  fill(edit day)
+  day.serve_seconds()
+  expect day.saying() is not none and day.sayings.size == 2
+}
+
+test "seconds of the last meal leave the day unfinished until they're wrung" {
+  var day = Day(1)
+  for _ in Meal.all {
+    fill(edit day)
+    day.serve_next_meal()
+  }
+
+  expect not day.is_under_way()
+  day.serve_seconds()
+  expect day.is_under_way() and reloaded(day).is_under_way()
+  fill(edit day)
+  expect not day.is_under_way()
+}
+
+type Move = soak_anything | follow_stars | seconds | next_meal | reload
+
+// The model keeps every helping, and looks for each meal's best afresh.
+test "each meal's best helping counts, and the earlier on a tie" (seed: u8, moves: [Move; 12]) {
+  set_time_limit(2m)
+  var day = Day(seed), helpings: List<List<Saying>> = [[]], seconds = 0, is_wrung = false
+  for move in moves {
+    match move {
+      :soak_anything | :follow_stars if not is_wrung => {
+        if move == :follow_stars { follow_the_stars(edit day) } else { fill(edit day) }
+        helpings[helpings.size - 1].push(day.saying() else panic("it's been wrung"))
+        is_wrung = true
+      }
+      :seconds => {
+        day.serve_seconds()
+        if is_wrung and seconds < 3 { (seconds, is_wrung) = (seconds + 1, false) }
+      }
+      :next_meal => {
+        day.serve_next_meal()
+        if is_wrung and helpings.size < 5 {
+          helpings.push([])
+          is_wrung = false
+        }
+      }
+      else => day = reloaded(day)
+    }
+
+    best = helpings.filter_map(
+      meal => meal.first_where(said => meal.all(other => other.points() <= said.points()))
+    )
+    expect day.sayings == best and day.points() == best.sum(said => said.points())
+    expect day.seconds_left == 3 - seconds
+    expect day.saying() == if is_wrung { helpings[helpings.size - 1].last() } else { none }
+  }
+}
+
+fn follow_the_stars(edit day: Day) {
+  while day.saying() is none {
+    day.advance(60, false)
+    bubble = day.round.air.passing() else continue
+    if hints.fits_next(day.round.sponge, bubble.word.text) { day.advance(0, true) }
+  }
+}
+
+test "a day that was saved before there were seconds has three" {
+  diary = json.try_decode<Diary>(`{"seed": 1, "meal": "breakfast", "wrung": [], "soaked": []}`)
+  expect Day.resumed(diary else panic("it reads back"))?.seconds_left == 3
 }
