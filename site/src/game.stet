@@ -35,7 +35,7 @@ fn new_day() -> Day { Day(u32(Random.below(1 << 32))) }
 
 fn saved_day() -> Day? { Day.resumed(try @diary.value) }
 
-// This is called whenever a word is soaked or a meal begins.
+// This is called whenever a word is soaked, or a helping begins or is wrung.
 fn save_day() { @diary.set(@today.diary()) }
 
 task save_first_day {
@@ -114,6 +114,12 @@ pub fn move_on() {
     @today.serve_next_meal()
     save_day()
   }
+}
+
+pub fn take_seconds() {
+  if @is_wringing { return }
+  @today.serve_seconds()
+  save_day()
 }
 
 pub fn close_review() { @is_reviewing = false }

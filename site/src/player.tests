@@ -1,5 +1,8 @@
-// Plays the page as a person does, going only by what it shows.
+// Plays the page as a person does, going only by what it shows, but for the last few helpers.
+import json
 import test_tabs { BrowserTab, css, open_tab, wait }
+import ./day { Day, Diary }
+import ./helpers { said_by }
 
 // Sound would move a test to Chromium, which is far slower, so it starts off.
 pub fn open_game() -> BrowserTab {
@@ -45,5 +48,28 @@ pub fn follow_the_stars(tab: BrowserTab) {
     wait(400ms)
   }
 
+  wait(2s)
+}
+
+pub fn saved_diary(tab: BrowserTab) -> Diary {
+  json.try_decode<Diary>(tab.stored(:local, "day") else "") else panic("a day has been saved")
+}
+
+pub fn load_diary(tab: BrowserTab, diary: Diary) {
+  tab.store(:local, "day", json.encode(diary))
+  tab.reload()
+}
+
+// Fills an ordinary day's sponge with these words, all from one person. The last is soaked from the
+// talk, and the rest are put there by way of the saved day.
+pub fn fill_with(tab: BrowserTab, text: Str) {
+  (opening, some(last)) = text.cut_last(' ') else panic("there are several words")
+  var diary = Diary { ..saved_diary(tab), soaked: said_by(:gran, opening) }
+  var day = Day.resumed(diary) else panic("it's a day")
+  while day.round.air.passing()?.word.text != last { day.advance(50, false) }
+  diary.soaked = said_by(day.round.air.passing()?.word.speaker else panic("it's passing"), opening)
+  load_diary(tab, diary)
+  tab.click("Resume")
+  splice(tab, last)
   wait(2s)
 }

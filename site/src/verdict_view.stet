@@ -23,20 +23,43 @@ pub view Verdict(said: Saying) {
       }
     </header>
     <WrungWords said={said}/>
+    if game.today.earlier_saying() is some(earlier) {
+      <p class="earlier">
+        "Your earlier helping still counts, for {earlier.points().with_commas()} points."
+      </p>
+    }
     <footer>
       match said.outcome {
         :sense(_, earned) => <Sum earned={earned}/>
         :muddle(at, trouble) => <p class="reason">{explain(said, at, trouble)}</p>
       }
-      <button class="primary" disabled={game.is_wringing} on.click={game.move_on()}>
-        if game.today.next_meal() is some(meal) {
-          "On to {meal.title.lower_ascii()}"
-        } else {
-          "Review the day"
-        }
-      </button>
+      <div class="onward">
+        <Seconds/>
+        <button class="primary" disabled={game.is_wringing} on.click={game.move_on()}>
+          if game.today.next_meal() is some(meal) {
+            "On to {meal.title.lower_ascii()}"
+          } else {
+            "Review the day"
+          }
+        </button>
+      </div>
     </footer>
   </section>
+}
+
+view Seconds() {
+  live left = game.today.seconds_left
+
+  <div class="seconds">
+    <button
+      aria-describedby="seconds-left"
+      disabled={game.is_wringing or @left == 0}
+      on.click={game.take_seconds()}
+    >
+      "Seconds, please"
+    </button>
+    <small id="seconds-left">"{@left} left today"</small>
+  </div>
 }
 
 fn headline(said: Saying) -> Text {

@@ -58,9 +58,16 @@
 .term { display: flex; flex-direction: column; align-items: center; line-height: 1.2 }
 .term small { color: var(--faint-ink); font-size: 0.78rem }
 .term:last-child b { padding: 0 0.5rem; border-radius: 0.5rem; background: var(--sponge) }
+.verdict .earlier { font-weight: 700 }
+.onward { display: flex; flex: none; gap: 0.75rem }
+.seconds { display: flex; flex-direction: column; text-align: center }
+.seconds button { height: 3rem; background: #f1e6cd }
+.seconds small { color: var(--faint-ink); font-size: 0.78rem }
 .verdict button.primary { height: 3rem; padding-inline: 1.4rem; font-size: 1.05rem; font-weight: 700 }
 
 @media (max-width: 640px) {
   .balloon { bottom: 66%; padding: 0.4em 0.7em; font-size: 4.6cqw }
+  .onward { gap: 0.5rem }
+  .verdict .onward button.primary { flex: 1; min-width: 0; padding-inline: 0.5rem; white-space: normal }
   .sum { column-gap: 0.25rem; justify-content: center; font-size: 1.05rem }
 }
