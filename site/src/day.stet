@@ -7,12 +7,13 @@ import ./round { Round }
 import ./saying { Saying }
 import ./sponge { Capacity }
 
-pub table Meal | title: Str       | capacity: Capacity | hour: Int {
-  breakfast    | "Breakfast"      | 5                  | 8
-  lunch        | "Lunch"          | 7                  | 13
-  tea          | "Tea"            | 9                  | 16
-  dinner       | "Dinner"         | 11                 | 19
-  midnight     | "Midnight snack" | 14                 | 24
+// On a set menu, everyone in the family makes `turns_each` remarks.
+pub table Meal | title: Str       | capacity: Capacity | hour: Int | turns_each: Size {
+  breakfast    | "Breakfast"      | 5                  | 8         | 2
+  lunch        | "Lunch"          | 7                  | 13        | 3
+  tea          | "Tea"            | 9                  | 16        | 3
+  dinner       | "Dinner"         | 11                 | 19        | 4
+  midnight     | "Midnight snack" | 14                 | 24        | 4
 }
 
 pub Meal is Json
