@@ -1,6 +1,7 @@
 // The words that are floating across the kitchen. They lie along one long ribbon, and the sponge's
 // place on that ribbon moves forward as they drift by. Distances are in the drawing's units.
 import ./family { Word }
+import ./menu
 import ./sponge { Sponge }
 
 const word_gap = 18
@@ -14,6 +15,8 @@ pub data Bubble {
   key start: Int,
   end: Int,
   begins_remark: Bool,
+  // The talk goes on from this word after a reload, perhaps in the middle of a remark.
+  resumes_talk: Bool = false,
   // Where the sponge was when it took this word, if it has.
   soaked_at: Int? = none,
 }
@@ -27,6 +30,25 @@ pub type Air { pub readonly bubbles: List<Bubble>, pub readonly position: Int, n
 
 pub fn Air.new() -> Air { Air { bubbles: [], position: 0, next_start: first_word_at } }
 
+// All of a set menu's talk for a meal, but for the first `heard` words.
+pub fn Air.of_script(script: [List<Word>], heard: Size) -> Air {
+  proved require heard <= menu.words_of(script).size
+  claim result.words_to_come() == menu.words_of(script)[heard..]
+
+  var air = Air()
+  for remark in script { air.say(remark) }
+  air.skip(heard)
+  air
+}
+
+// Drops the first words, and gives the next as long a run up to the sponge as a meal's first has.
+fn Air.skip(edit self, count: Size) {
+  @bubbles.remove_range(0, count)
+  if @bubbles.is_empty() { return }
+  @bubbles[0].resumes_talk = true
+  @position = @bubbles[0].start - first_word_at
+}
+
 // Whether the word is still there for the taking, somewhere on the way between two positions.
 pub fn Bubble.passes(self, from: Int, to: Int) -> Bool {
   @soaked_at is none and @start <= to and from <= @end
@@ -37,6 +59,26 @@ pub spec fn Air.waiting(self) -> [Bubble] { waiting_at(@bubbles, @position) }
 
 pub spec fn waiting_at(bubbles: [Bubble], position: Int) -> [Bubble] {
   bubbles.filter(bubble => bubble.soaked_at is none and bubble.end >= position)
+}
+
+pub spec fn Air.words_to_come(self) -> [Word] { @waiting().map(bubble => bubble.word) }
+
+pub fn Air.words_left(self) -> Size {
+  claim result == @waiting().size
+
+  @bubbles.count(bubble => bubble.soaked_at is none and bubble.end >= @position)
+}
+
+// The remarks that have yet to reach the sponge.
+pub fn Air.remarks_left(self) -> Size {
+  @bubbles.count(bubble => bubble.begins_remark and bubble.start > @position)
+}
+
+// A menu's talk is all in the air at once, and this leaves out the remarks that are still far off.
+pub fn Air.in_sight(self) -> [Bubble] {
+  edge = @position + view_ahead
+  far_off = @bubbles.find_where(bubble => bubble.begins_remark and bubble.start > edge)
+  @bubbles[..far_off else @bubbles.size]
 }
 
 // These words are waiting, in this order, and any after them have been said since `earlier`.

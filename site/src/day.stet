@@ -2,6 +2,7 @@
 import json { Json }
 import random
 import ./family { Word }
+import ./menu { Number }
 import ./remarks
 import ./round { Round }
 import ./saying { Saying }
@@ -26,6 +27,8 @@ pub type SecondsLeft = Int where 0 <= it <= seconds_a_day
 pub type Helping = soaking | counts | outdone(Saying)
 
 pub type Day {
+  // An ordinary day has none.
+  pub readonly menu: Number?,
   pub readonly meal: Meal,
   pub readonly round: Round,
   // The helping that counts, for each meal at which the sponge has been wrung.
@@ -40,10 +43,14 @@ pub type Day {
   claim if @helping != :soaking {
     @sayings.size > Int(@meal) and @round.sponge.words.is_empty()
   }
-  claim every i, said in @sayings { is_said_at(said, Meal.all[i], @seed) }
-  claim if @helping is :outdone(said) { is_said_at(said, @meal, @seed) }
-  // The family is always ahead of the sponge, so that new words come in from out of sight.
-  claim not @round.air.needs_talk()
+  claim every i, said in @sayings { is_said_at(said, Meal.all[i], @seed, @menu) }
+  claim if @helping is :outdone(said) { is_said_at(said, @meal, @seed, @menu) }
+  // A menu's number fixes its topics and its talk, however it's played.
+  claim match @menu {
+    some(number) => @seed == number and @round.talk == :scripted(talk_at(@meal, number))
+    none => @round.talk is :endless(_)
+  }
+  claim every method { @menu == old @menu and @seed == old @seed }
   // What has been said stays said, unless a later helping of the same meal earns more.
   claim every method {
     @sayings.size >= old @sayings.size
@@ -60,20 +67,43 @@ pub type Day {
       and @seconds_left == old @seconds_left - (if is_served_again { 1 } else { 0 })
   }
 
-spec fn is_said_at(said: Saying, meal: Meal, seed: u32) -> Bool {
-  said.words.size == meal.capacity
-    and said.spare == 0
+spec fn is_said_at(said: Saying, meal: Meal, seed: u32, number: Number?) -> Bool {
+  said.capacity() == meal.capacity
+    and (said.spare == 0 or number is not none)
     and said.topic == topic_at(meal, seed)
     and said.is_as_judged()
 }
 
 pub fn Day.new(seed: u32) -> Day {
-  claim result.meal == :breakfast and result.sayings.is_empty()
-  claim result.round.sponge.words.is_empty() and result.seconds_left == 3
+  claim result.is_fresh() and result.menu is none
+
+  first_helping(seed, none)
+}
+
+pub fn Day.of_menu(number: Number) -> Day {
+  claim result.is_fresh() and result.menu == number
+
+  first_helping(number, number)
+}
+
+pub spec fn Day.is_fresh(self) -> Bool {
+  @meal == :breakfast and @sayings.is_empty() and @seconds_left == 3 and @is_at_the_start()
+}
+
+// The sponge is empty and listening, and all of a menu's talk for the meal is still to come.
+pub spec fn Day.is_at_the_start(self) -> Bool {
+  @helping == :soaking
+    and @round.sponge.words.is_empty()
+    and (if @round.talk is :scripted(words) { @round.air.words_to_come() == words })
+}
+
+fn first_helping(seed: u32, number: Number?) -> Day {
+  proved require number is none or number == seed
 
   Day {
+    menu: number,
     meal: :breakfast,
-    round: round_for(:breakfast, seed, seconds_a_day),
+    round: round_for(:breakfast, seed, number, seconds_a_day),
     sayings: [],
     helping: :soaking,
     seconds_left: seconds_a_day,
@@ -86,11 +116,30 @@ fn topic_at(meal: Meal, seed: u32) -> Text {
   remarks.pick_topics(Meal.all.size, edit rng)[Int(meal)]
 }
 
-// The talk depends on the seconds taken and on how much has been soaked, so a meal that's served
-// again or resumed doesn't start over.
-fn round_for(meal: Meal, seed: u32, seconds_left: SecondsLeft, soaked: [Word] = []) -> Round {
-  proved require soaked.size < meal.capacity
+fn script_at(meal: Meal, number: Number) -> menu.Script {
+  menu.script_for(number, meal, topic_at(meal, number))
+}
 
+fn talk_at(meal: Meal, number: Number) -> List<Word> { menu.words_of(script_at(meal, number)) }
+
+fn round_for(
+  meal: Meal,
+  seed: u32,
+  number: Number?,
+  seconds_left: SecondsLeft,
+  soaked: [Word] = [],
+  heard: Size = 0,
+) -> Round {
+  proved require soaked.size < meal.capacity
+  proved require heard == 0
+    or (soaked.size > 0 and number is some(set) and heard <= talk_at(meal, set).size)
+
+  if number is some(set) {
+    return Round.of_script(meal.capacity, topic_at(meal, seed), script_at(meal, set), soaked, heard)
+  }
+
+  // Endless talk depends on the seconds taken and on how much has been soaked, so a meal that's
+  // served again or resumed doesn't start over.
   seconds_taken = seconds_a_day - seconds_left
   talk = (seconds_taken << 48) + (soaked.size << 40) + Int(seed) * Meal.all.size + Int(meal)
   Round(meal.capacity, topic_at(meal, seed), talk, soaked)
@@ -127,17 +176,18 @@ pub fn Day.points(self) -> Int {
 }
 
 pub fn Day.advance(edit self, distance: Size, is_holding: Bool) {
-  // The sponge holds just what it has soaked up, until that fills it and becomes this helping's
-  // saying.
+  // The sponge holds just what it has soaked up, until that fills it or the talk runs out. That's
+  // then this helping's saying.
   spec soaked = old @round.soaked_by(distance, is_holding)
+  spec is_over = soaked.size >= (old @meal).capacity or old @round.runs_out_by(distance, is_holding)
   claim if old @saying() is not none {
     identical(self, old self)
   } else if @saying() is some(said) {
-    soaked.size >= @meal.capacity
-      and said.words == soaked[..@meal.capacity]
+    is_over
+      and said.words == soaked[..min(soaked.size, @meal.capacity)]
       and said.topic == @round.topic
   } else {
-    @round.sponge.words == soaked and @round.has_drifted(old @round, distance)
+    not is_over and @round.sponge.words == soaked and @round.has_drifted(old @round, distance)
   }
 
   // The meal's best helping counts, and the earlier on a tie.
@@ -172,13 +222,13 @@ pub fn Day.serve_seconds(edit self) {
   claim if old @saying() is none or old @seconds_left == 0 {
     identical(self, old self)
   } else {
-    @saying() is none and @round.sponge.words.is_empty() and @seconds_left == old @seconds_left - 1
+    @is_at_the_start() and @seconds_left == old @seconds_left - 1
   }
 
   if @helping == :soaking or @seconds_left == 0 { return }
   @seconds_left -= 1
   @helping = :soaking
-  @round = round_for(@meal, @seed, @seconds_left)
+  @round = round_for(@meal, @seed, @menu, @seconds_left)
 }
 
 // Does nothing until the sponge has been wrung, so no meal can be skipped.
@@ -187,13 +237,13 @@ pub fn Day.serve_next_meal(edit self) {
   claim if old @saying() is none or old @meal == :midnight {
     identical(self, old self)
   } else {
-    Int(@meal) == Int(old @meal) + 1 and @saying() is none and @round.sponge.words.is_empty()
+    Int(@meal) == Int(old @meal) + 1 and @is_at_the_start()
   }
 
   if @helping == :soaking { return }
   @meal = @next_meal() else return
   @helping = :soaking
-  @round = round_for(@meal, @seed, @seconds_left)
+  @round = round_for(@meal, @seed, @menu, @seconds_left)
 }
 
 // What's saved of a day. The topics, the verdicts and the points all follow from it.
@@ -205,6 +255,9 @@ pub data Diary {
   seconds_left: SecondsLeft = 3,
   // The latest helping, if an earlier one of the same meal counts in its place.
   retry: Retry? = none,
+  menu: Number? = none,
+  // A menu's talk goes on after this many words.
+  heard: Size = 0,
 }
 
 pub Diary is Json
@@ -226,6 +279,8 @@ pub fn Day.diary(self) -> Diary {
     soaked: @round.sponge.words,
     seconds_left: @seconds_left,
     retry,
+    menu: @menu,
+    heard: @round.heard,
   }
 }
 
@@ -234,12 +289,32 @@ fn Diary.could_be_true(self) -> Bool {
   fits_the_meal = match @retry {
     none => @wrung.size == Int(@meal) or (has_wrung and @soaked.is_empty())
     some(:soaking) => has_wrung
-    some(:outdone(words)) => has_wrung and @soaked.is_empty() and words.size == @meal.capacity
+    some(:outdone(words)) => has_wrung and @soaked.is_empty() and @could_wring(words, @meal)
   }
 
-  fits_the_meal
-    and @soaked.size < @meal.capacity
-    and @wrung.map(words => words.size) == Meal.all[..@wrung.size].map(meal => meal.capacity)
+  fits_the_talk = match @menu {
+    some(number) => @seed == number
+      and (@heard == 0 or (@soaked.size > 0 and @heard <= talk_at(@meal, number).size))
+    none => @heard == 0
+  }
+
+  if not (fits_the_meal and fits_the_talk and @soaked.size < @meal.capacity) { return false }
+  for i, words in @wrung {
+    if not @could_wring(words, Meal.all[i]) { return false }
+  }
+
+  true
+}
+
+// Only a menu's talk can run out before the sponge is full.
+fn Diary.could_wring(self, words: [Word], meal: Meal) -> Bool {
+  words.size == meal.capacity or (words.size < meal.capacity and @menu is not none)
+}
+
+fn saying_at(meal: Meal, seed: u32, words: [Word]) -> Saying {
+  proved require words.size <= meal.capacity
+
+  Saying(words, topic_at(meal, seed), spare: meal.capacity - words.size)
 }
 
 pub fn Day.resumed(diary: Diary) -> Day? {
@@ -249,17 +324,17 @@ pub fn Day.resumed(diary: Diary) -> Day? {
   }
 
   if not diary.could_be_true() { return none }
-  Diary { seed, meal, wrung, soaked, seconds_left, retry } = diary
+  Diary { seed, meal, wrung, soaked, seconds_left, retry, menu: number, heard } = diary
   var sayings = List<Saying>()
-  for i, words in wrung { sayings.push(Saying(words, topic_at(Meal.all[i], seed))) }
+  for i, words in wrung { sayings.push(saying_at(Meal.all[i], seed, words)) }
   helping: Helping = match retry {
-    some(:outdone(words)) => :outdone(Saying(words, topic_at(meal, seed)))
+    some(:outdone(words)) => :outdone(saying_at(meal, seed, words))
     none if wrung.size > Int(meal) => :counts
     else => :soaking
   }
 
-  round = round_for(meal, seed, seconds_left, soaked)
-  Day { meal, round, sayings, helping, seconds_left, seed }
+  round = round_for(meal, seed, number, seconds_left, soaked, heard: heard)
+  Day { menu: number, meal, round, sayings, helping, seconds_left, seed }
 }
 
 // A reload never adds, loses or reorders a word, changes what a saying earned, or gives a second
@@ -275,5 +350,9 @@ pub proof fn a_day_outlasts_a_reload(day: Day) {
       and back.helping == day.helping
       and back.seconds_left == day.seconds_left
       and back.seed == day.seed
+      and back.menu == day.menu
+      and (if day.round.talk is :scripted(words) {
+        back.round.air.words_to_come() == words[day.round.heard..]
+      })
   }
 }

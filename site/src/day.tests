@@ -183,3 +183,98 @@ test "a day that was saved before there were seconds has three" {
   diary = json.try_decode<Diary>(`{"seed": 1, "meal": "breakfast", "wrung": [], "soaked": []}`)
   expect Day.resumed(diary else panic("it reads back"))?.seconds_left == 3
 }
+
+type Step = let_pass(u8) | soak(u8) | reload
+
+test "a menu's words come in the same order, whatever the pace, soaking, seconds and reloads" (
+  number: Number,
+  steps: [Step; 40],
+) {
+  set_time_limit(2m)
+  var day = Day.of_menu(number)
+  for (meal, takes_seconds) in [
+    (Meal.breakfast, true),
+    (Meal.breakfast, false),
+    (Meal.lunch, false),
+  ] {
+    talk = talk_at(meal, number)
+    var reached = List<Word>(), soaked = List<Word>(), after_last_soaked = 0, last_start = 0
+
+    // Once the steps are used up, the rest of the talk is let past.
+    for step in steps.list() + List.filled(1000, Step.let_pass(59)) {
+      if day.saying() is not none { break }
+      if step == :reload {
+        day = reloaded(day)
+        reached.truncate(after_last_soaked)
+        last_start = 0
+        continue
+      }
+
+      // No stride is as long as a word, so each word is seen.
+      if step is :let_pass(stride) | :soak(stride) { day.advance(stride % 60, false) }
+      bubble = day.round.air.passing() else continue
+      if bubble.start != last_start { reached.push(bubble.word) }
+      last_start = bubble.start
+      if step is :soak(_) {
+        day.advance(0, true)
+        soaked.push(bubble.word)
+        after_last_soaked = reached.size
+      }
+    }
+
+    expect day.saying()?.words == soaked and reloaded(day).saying() == day.saying()
+    expect reached == if soaked.size == meal.capacity { talk[..after_last_soaked] } else { talk }
+    if takes_seconds { day.serve_seconds() } else { day.serve_next_meal() }
+  }
+}
+
+test "a menu's talk runs out just when its last word has passed or been soaked" {
+  var day = Day.of_menu(42)
+  last = day.round.air.bubbles.last() else panic("there's talk")
+  day.advance(last.end, false)
+  expect day.saying() is none and day.round.air.remarks_left() == 0
+  is_soaked = each(false, true)
+  day.advance(if is_soaked { 0 } else { 1 }, is_soaked)
+  expect day.saying()?.words == if is_soaked { [last.word] } else { List<Word>() }
+}
+
+test "a reload in the middle of a remark leaves as many remarks to come" {
+  var day = Day.of_menu(42)
+  expect day.round.air.remarks_left() == 10
+  day.advance(330, true)
+  expect day.round.air.remarks_left() == 9 and reloaded(day).round.air.remarks_left() == 9
+}
+
+test "a menu's diary that no day could have written gives none" {
+  word = Word { text: "geese", speaker: :pip }
+  sound = Diary { seed: 42, menu: 42, meal: :lunch, wrung: [[]], soaked: [word], heard: 3 }
+  expect Day.resumed(sound) is not none
+  for damaged in [
+    Diary { ..sound, seed: 43 },
+    Diary { ..sound, heard: 999 },
+    Diary { ..sound, soaked: [] },
+    Diary { ..sound, wrung: [List.filled(6, word)] },
+    Diary { ..sound, menu: none, heard: 0 },
+    Diary { ..sound, menu: none, wrung: [List.filled(5, word)] },
+  ] {
+    expect Day.resumed(damaged) is none
+  }
+}
+
+// Friends compare menus across releases, so think twice before a change that alters this figure.
+// The patterns, the dictionary, the grammar and Stet's random numbers all bear on it.
+test "the first hundred menus have the topics and the talk that they've always had" {
+  set_time_limit(2m)
+  var digest: u32 = 0
+  for number in 1..=100 {
+    for meal in Meal.all {
+      talk = talk_at(meal, Number(number))
+      expect talk.any(word => word.text == topic_at(meal, u32(number)))
+      for byte in json.encode((topic_at(meal, u32(number)), talk)).bytes {
+        digest = digest *% 31 +% u32(byte)
+      }
+    }
+  }
+
+  expect digest == 3_058_548_002
+}

@@ -1,31 +1,72 @@
-// One meal's eavesdropping: the family talks until the sponge is full.
+// One meal's eavesdropping: the family talks until the sponge is full, or the talk runs out.
 import random { Rng }
 import ./air { Air, waiting_at, words_passing }
 import ./family { Speaker, Word }
+import ./menu
 import ./remarks
 import ./saying { Saying }
 import ./sponge { Capacity, Sponge }
+
+// Where an ordinary day's endless talk comes from.
+pub type Chatter { waiting_to_speak: List<Speaker> = [], rng: Rng }
+
+pub type Talk = endless(Chatter) | scripted(List<Word>)
 
 pub type Round {
   pub readonly topic: Text,
   pub readonly sponge: Sponge,
   pub readonly air: Air,
-  waiting_to_speak: List<Speaker> = [],
-  rng: Rng,
+  pub readonly talk: Talk,
+  // How many of a script's words there are, up to and with the last one that's in the sponge.
+  pub readonly heard: Size = 0,
 }
   // A sponge never stays full, because it wrings itself out.
   claim not @sponge.is_full()
+  claim if @sponge.words.is_empty() or @talk is :endless(_) { @heard == 0 }
+  // Endless talk is always ahead of the sponge, so that new words come in from out of sight. What's
+  // left of a script is the end of it, with nothing added, missing or out of order.
+  claim match @talk {
+    :endless(_) => not @air.needs_talk()
+    :scripted(words) => @heard + @air.waiting().size <= words.size
+      and @air.words_to_come() == words[words.size - @air.waiting().size..]
+  }
 
 pub fn Round.new(capacity: Capacity, topic: Str, seed: Int, soaked: [Word] = []) -> Round {
   proved require soaked.size < capacity
   claim result.sponge.words == soaked and result.sponge.capacity == capacity
-  claim result.topic == topic and not result.air.needs_talk()
+  claim result.topic == topic and result.talk is :endless(_)
+
+  var air = Air(), chatter = Chatter { rng: random.new(seed) }
+  chatter.keep_talking(edit air, topic)
+  Round { topic, sponge: holding(soaked, capacity), air, talk: :endless(chatter) }
+}
+
+pub fn Round.of_script(
+  capacity: Capacity,
+  topic: Str,
+  script: [List<Word>],
+  soaked: [Word],
+  heard: Size,
+) -> Round {
+  proved require soaked.size < capacity and heard <= menu.words_of(script).size
+  proved require heard == 0 or soaked.size > 0
+  claim result.sponge.words == soaked and result.sponge.capacity == capacity
+  claim result.topic == topic and result.heard == heard
+  claim result.talk == :scripted(menu.words_of(script))
+  claim result.air.words_to_come() == menu.words_of(script)[heard..]
+
+  air = Air.of_script(script, heard)
+  talk = Talk.scripted(menu.words_of(script))
+  Round { topic, sponge: holding(soaked, capacity), air, talk, heard }
+}
+
+fn holding(soaked: [Word], capacity: Capacity) -> Sponge {
+  proved require soaked.size < capacity
+  claim result.words == soaked and result.capacity == capacity
 
   var sponge = Sponge(capacity)
   for word in soaked { sponge.absorb(word) }
-  var round = Round { topic, sponge, air: Air(), rng: random.new(seed) }
-  round.keep_talking()
-  round
+  sponge
 }
 
 // What a sponge with no limit would hold, once the talk had moved this far.
@@ -43,33 +84,64 @@ pub spec fn Round.has_drifted(self, earlier: Round, distance: Size) -> Bool {
     and @air.goes_on_with(waiting_at(earlier.air.waiting()[taken..], @air.position), earlier.air)
 }
 
-// Moves the talk along. If that fills the sponge, this returns what it wrings out.
+// Once the talk had moved this far, a script's last word would have passed or been soaked.
+pub spec fn Round.runs_out_by(self, distance: Size, is_holding: Bool) -> Bool {
+  to = @air.position + distance
+  @talk is :scripted(_)
+    and (every bubble in @air.waiting() { bubble.end < to or (is_holding and bubble.start <= to) })
+}
+
+// Moves the talk along. If the sponge fills or the talk runs out, this returns what it wrings out.
 pub fn Round.advance(edit self, distance: Size, is_holding: Bool) -> Saying? {
   spec soaked = old @soaked_by(distance, is_holding)
-  claim @sponge.capacity == old @sponge.capacity and @topic == old @topic and not @air.needs_talk()
-  claim (result is not none) == (soaked.size >= @sponge.capacity)
-  claim if result is some(wrung) { wrung.topic == @topic and wrung.is_as_judged() }
+  claim @sponge.capacity == old @sponge.capacity and @topic == old @topic
+  claim if old @talk is :scripted(_) { @talk == old @talk } else { @talk is :endless(_) }
+  claim (result is not none)
+    == (soaked.size >= @sponge.capacity or old @runs_out_by(distance, is_holding))
+  claim if result is some(wrung) {
+    wrung.topic == @topic and wrung.capacity() == @sponge.capacity and wrung.is_as_judged()
+  }
+
   claim match result {
-    some(wrung) => wrung.words == soaked[..@sponge.capacity] and @sponge.words.is_empty()
+    some(wrung) => wrung.words == soaked[..min(soaked.size, @sponge.capacity)] and @sponge.words.is_empty()
     none => @sponge.words == soaked and @has_drifted(old self, distance)
   }
 
+  // A reload goes on from the word after the last one soaked.
+  claim if result is none and @talk is :scripted(words) {
+    if soaked == old @sponge.words { @heard == old @heard } else {
+      words[@heard - 1] == soaked.last() and words[@heard..] == @air.words_to_come()
+    }
+  }
+
+  room_before = @sponge.room()
   if is_holding { @air.drift_into(edit @sponge, distance) } else { @air.drift(distance) }
-  wrung = if @sponge.is_full() { some(Saying(@sponge.wring(), @topic)) } else { none }
-  @keep_talking()
-  wrung
+  var has_run_out = false
+  match edit @talk {
+    :endless(chatter) => chatter.keep_talking(edit @air, @topic)
+    :scripted(words) => {
+      left = @air.words_left()
+      if @sponge.room() < room_before { @heard = words.size - left }
+      has_run_out = left == 0
+    }
+  }
+
+  spare = @sponge.room()
+  if spare > 0 and not has_run_out { return none }
+  @heard = 0
+  Saying(@sponge.wring(), @topic, spare: spare)
 }
 
 // Everyone has a turn before anyone has another, so no speaker is ever a long wait away.
-fn Round.keep_talking(edit self) {
-  claim identical(@sponge, old @sponge) and @topic == old @topic and not @air.needs_talk()
-  claim @air.position == old @air.position and @air.goes_on_with(old @air.waiting(), old @air)
+fn Chatter.keep_talking(edit self, edit air: Air, topic: Str) {
+  claim not air.needs_talk()
+  claim air.position == old air.position and air.goes_on_with(old air.waiting(), old air)
 
-  while @air.needs_talk() {
+  while air.needs_talk() {
     if @waiting_to_speak.is_empty() {
       @waiting_to_speak = @rng.sample(Speaker.all, Speaker.all.size)
     }
 
-    @air.say(remarks.make_remark(@waiting_to_speak.remove(0), @topic, edit @rng))
+    air.say(remarks.make_remark(@waiting_to_speak.remove(0), topic, edit @rng))
   }
 }
