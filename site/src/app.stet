@@ -2,7 +2,7 @@ import widgets/dialog
 import widgets/shortcuts { Command }
 import widgets/toasts
 import widgets/tooltips
-import ./day_view { DayReview, Scoreboard }
+import ./day_view { DayReview, MenuBar, Scoreboard }
 import ./fridge { Fridge }
 import ./fridge_view { FridgeDoor }
 import ./game
@@ -97,6 +97,7 @@ view Page() {
     <div class="room">
       <div class="play">
         <Scoreboard/>
+        <MenuBar/>
         <Stage/>
         if game.wrung is some(said) { <Verdict said={said}/> } else { <Listening/> }
       </div>

@@ -17,7 +17,23 @@ pub view Scoreboard() {
       }
     </ol>
     <p>"Today " <b>{game.today.points().with_commas()}</b></p>
-    <button class="small" on.click={game.start_new_day()}>"New day"</button>
+    <button class="small" on.click={game.start_day(none)}>"New day"</button>
+  </div>
+}
+
+pub view MenuBar() {
+  live remarks_left = game.today.round.air.remarks_left()
+
+  <div class="menu-bar">
+    if game.today.menu is some(number) {
+      <strong>"Menu {number}"</strong>
+      if game.wrung is none {
+        <span class="to-come">"{@remarks_left.with_noun("remark", "remarks")} to come"</span>
+      }
+    } else {
+      <span>"An ordinary day"</span>
+    }
+    <button class="small" on.click={game.start_todays_menu()}>"Today's menu"</button>
   </div>
 }
 
@@ -48,7 +64,7 @@ pub view DayReview() {
         <span class="badge success">"Your best day yet"</span>
       }
       <button on.click={game.close_review()}>"Close"</button>
-      <button class="primary" on.click={game.start_new_day()}>"Start a new day"</button>
+      <button class="primary" on.click={game.start_day(none)}>"Start a new day"</button>
     </footer>
   </dialog.Dialog>
 }

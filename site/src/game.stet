@@ -1,9 +1,11 @@
 // The state of the game that's being played.
+import locale
 import storage
 import widgets/dialog
 import ./choices
 import ./day { Day, Diary }
 import ./keepsakes
+import ./menu
 import ./saying { Saying }
 import ./sounds
 
@@ -124,33 +126,39 @@ pub fn take_seconds() {
 
 pub fn close_review() { @is_reviewing = false }
 
-pub action start_new_day() {
+pub fn start_todays_menu() {
+  date = locale.local_date(Clock.now()) else panic("the browser knows its own zone")
+  start_day(menu.number_on(date) else panic("the year has at most four digits"))
+}
+
+// Starts that set menu, or with no number, an ordinary day.
+pub action start_day(number: menu.Number?) {
   skip if running
 
   @grips = []
-  if not @today.is_under_way() or await agrees_to_give_up() {
+  if not @today.is_under_way() or await agrees_to_give_up(number) {
     @is_reviewing = false
     @is_paused = false
     @waved_past = none
-    @today = new_day()
+    @today = if number is some(set) { Day.of_menu(set) } else { new_day() }
     save_day()
   }
 
   return_to_play()
 }
 
-fn agrees_to_give_up() -> Bool {
+fn agrees_to_give_up(number: menu.Number?) -> Bool {
   await dialog.confirm(
     "Give up on today?",
     detail: "Today's words and points will be lost. The fridge and your best day stay.",
-    accept: "Start a new day",
+    accept: if number is some(set) { "Start menu {set}" } else { "Start a new day" },
     decline: "Keep playing",
     is_destructive: true,
   )
 }
 
 task drift {
-  run while @wrung is none and not @is_paused and not @is_reading_help and not start_new_day.running
+  run while @wrung is none and not @is_paused and not @is_reading_help and not start_day.running
 
   var last_frame = await Window.next_frame()
   loop {

@@ -1,5 +1,6 @@
 // A set menu is a day whose number fixes all that the family says.
 import random { Rng }
+import time
 import ./day { Meal }
 import ./family { Speaker, Word, texts }
 import ./grammar { is_sentence }
@@ -9,6 +10,11 @@ import ./score { mentions }
 import ./sponge { Capacity, Sponge }
 
 pub type Number = u32 where 1 <= it <= 99_999_999
+
+// A date's menu is numbered as in 20270108. There's none after the year 9999.
+pub fn number_on(date: time.Date) -> Number? {
+  Number.of(10_000 * Int(date.year) + 100 * Int(date.month) + Int(date.day))
+}
 
 // A meal's remarks, in the order that they're made.
 pub type Script = List<List<Word>>

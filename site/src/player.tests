@@ -5,8 +5,8 @@ import ./day { Day, Diary }
 import ./helpers { said_by }
 
 // Sound would move a test to Chromium, which is far slower, so it starts off.
-pub fn open_game() -> BrowserTab {
-  tab = open_tab("/")
+pub fn open_game(address: Str = "/", browser: Str = "tab") -> BrowserTab {
+  tab = open_tab(address, browser: browser)
   tab.store(:local, "choices", `{"has_sound": false}`)
   tab.set_frame_rate(10)
   tab

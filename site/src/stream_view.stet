@@ -14,11 +14,11 @@ pub view Stream() {
     d="M-62-44Q0-70 62-44Q14 90 24 220H-24Q-14 90-62-44"
   />
   <path class="earshot" d="M0-66V220"/>
-  for bubble in game.today.round.air.bubbles {
+  for bubble in game.today.round.air.in_sight() {
     x = F64(bubble.start) - @position
     <g class="by-{bubble.word.speaker.name}">
       <g transform="translate({x.to_fixed(1)} {bob(x).to_fixed(1)})">
-        if bubble.begins_remark {
+        if bubble.begins_remark or bubble.resumes_talk {
           <text class="name-tag" x="10" y="-35">{bubble.word.speaker.title}</text>
         }
         if bubble.soaked_at is none {

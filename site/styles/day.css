@@ -1,4 +1,4 @@
-.scoreboard {
+.scoreboard, .menu-bar {
   display: flex;
   gap: 0.75rem;
   align-items: center;
@@ -13,9 +13,13 @@
 .scoreboard li { display: flex; gap: 0.4rem; margin: 0; padding: 0.1rem 0.7rem; border-radius: 1rem }
 .scoreboard li[aria-current="step"] { background: var(--sponge); color: var(--ink); font-weight: 700 }
 .scoreboard p { flex: none; margin: 0 0 0 auto }
-.scoreboard button { flex: none; height: 1.65rem; min-height: 0; border: 1px solid; border-radius: 1rem; outline-color: var(--sponge); background: none; color: inherit }
-.scoreboard button:hover { color: var(--sponge) }
+:is(.scoreboard, .menu-bar) button { flex: none; height: 1.65rem; min-height: 0; border: 1px solid; border-radius: 1rem; outline-color: var(--sponge); background: none; color: inherit }
+:is(.scoreboard, .menu-bar) button:hover { color: var(--sponge) }
 .scoreboard p b { color: var(--sponge); font-size: 1.1rem }
+
+.menu-bar { padding: 0 0.6rem 0.3rem 1.2rem }
+.menu-bar strong { color: var(--sponge) }
+.menu-bar button { margin-left: auto }
 
 .review ol { padding: 0; list-style: none }
 .review li { display: flex; gap: 1rem; align-items: center; justify-content: space-between; margin: 0; padding: 0.4rem 0; border-bottom: 2px dotted #d8cab0 }
@@ -26,7 +30,8 @@
 .rank { padding: 0.6rem; border-radius: 0.7rem; background: var(--sponge); font: 700 1.3rem var(--font-heading); text-align: center }
 
 @media (max-width: 640px) {
-  .scoreboard { column-gap: 0.4rem; font-size: 0.8rem }
-  .scoreboard button { padding-inline: 0.5rem; font-size: inherit }
+  .scoreboard, .menu-bar { column-gap: 0.4rem; font-size: 0.8rem }
+  .menu-bar { padding-left: 0.6rem; white-space: normal }
+  :is(.scoreboard, .menu-bar) button { padding-inline: 0.5rem; font-size: inherit }
   .scoreboard li:not([aria-current="step"]) { display: none }
 }
