@@ -1,7 +1,9 @@
 // The state of the game that's being played.
 import locale
+import router
 import storage
 import widgets/dialog
+import widgets/toasts
 import ./choices
 import ./day { Day, Diary }
 import ./keepsakes
@@ -42,6 +44,21 @@ fn save_day() { @diary.set(@today.diary()) }
 
 task save_first_day {
   if saved_day() is none { save_day() }
+}
+
+task follow_link {
+  text = router.query("menu") else return
+
+  // This leaves a reload nothing to act on.
+  router.replace("/")
+  match menu.number_in(text) {
+    none => toasts.show(
+      "That link has no such menu. Menus are numbered from 1 to 99999999.",
+      kind: :error,
+      duration: 10s,
+    )
+    some(number) => if @today.menu != number { start_day(number) }
+  }
 }
 
 pub fn hold(grip: Grip) {

@@ -11,6 +11,8 @@ import ./sponge { Capacity, Sponge }
 
 pub type Number = u32 where 1 <= it <= 99_999_999
 
+pub fn number_in(text: Str) -> Number? { Number.of(try text.parse_digits(10)) }
+
 // A date's menu is numbered as in 20270108. There's none after the year 9999.
 pub fn number_on(date: time.Date) -> Number? {
   Number.of(10_000 * Int(date.year) + 100 * Int(date.month) + Int(date.day))

@@ -36,3 +36,22 @@ test "talk that can't fill the sponge with a sentence is turned down" {
   talk = said_by(:dad, "the goose sneezed the vicar ducked")
   expect stars_fill(talk, 3) and not stars_fill(talk, 6) and not stars_fill([], 1)
 }
+
+test "a menu's number is written in digits, from 1 to 99999999" {
+  expect number_in("1") == 1 and number_in("042") == 42 and number_in("99999999") == 99_999_999
+  for text in [
+    "",
+    "0",
+    "100000000",
+    "-1",
+    "+1",
+    " 1",
+    "4.2",
+    "1e3",
+    "42x",
+    "4294967338",
+    "9".repeat(30),
+  ] {
+    expect number_in(text) is none
+  }
+}

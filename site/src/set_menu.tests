@@ -3,8 +3,9 @@ import clock { FakeClock }
 import test_tabs { BrowserTab, css, open_blank_tab, wait }
 import time
 import ./day { Day, Diary, Meal }
+import ./family { Speaker }
 import ./helpers { said_by }
-import ./player { absorbed, load_diary, open_game, splice }
+import ./player { absorbed, load_diary, open_game, soak_anything, splice }
 
 with test_tabs
 
@@ -103,4 +104,115 @@ test "when the talk runs out, a muddle is marked at a word or at the first empty
     expect tab.texts(css(".scoreboard b")).last() == "0" and pinned(tab).is_empty()
     tab.reload()
   }
+}
+
+// Gives each word that reaches the sponge, with its speaker, and each count that's shown.
+fn let_the_rest_pass(tab: BrowserTab) -> (List<Text>, List<Text>) {
+  var reached = List<Text>(), counts = List<Text>(), last: Text? = none
+  while tab.count(css(".verdict")) == 0 {
+    count = tab.texts(css(".to-come"))[0]
+    if counts.last() != count { counts.push(count) }
+    word = passing_with_speaker(tab)
+    if word != last and word is some(new) { reached.push(new) }
+    last = word
+    tab.press("right")
+    wait(200ms)
+  }
+
+  (reached, counts)
+}
+
+fn passing_with_speaker(tab: BrowserTab) -> Text? {
+  word = try player.passing(tab)
+  speaker = try Speaker.all.first_where(who => tab.count(css(".by-{who.name} .passing")) == 1)
+  "{speaker.title}: {word}"
+}
+
+test "two browsers hear the same ten remarks, whatever their pace, soaking and reloads" {
+  set_time_limit(3m)
+  tab = open_game("/?menu=42")
+  tab.click("Frantic")
+  (reached, counts) = let_the_rest_pass(tab)
+  bubbles = Day.of_menu(42).round.air.bubbles
+  expect reached == bubbles.map(bubble => "{bubble.word.speaker.title}: {bubble.word.text}")
+  for speaker in Speaker.all {
+    expect bubbles.count(bubble => bubble.begins_remark and bubble.word.speaker == speaker) == 2
+  }
+
+  expect counts == List.filled_by(11, i => "{(10 - i).with_noun("remark", "remarks")} to come")
+  wait(2s)
+  expect tab.count(css(".marked:first-child .blank")) == 1 and tab.is_visible(ran_out)
+  expect tab.texts(css(".scoreboard b")) == ["0", "0"] and pinned(tab).is_empty()
+  tab.click("On to lunch")
+  expect tab.count(css(".blank")) == 7 and tab.is_visible("15 remarks to come")
+
+  other = open_game("/?menu=42", browser: "other")
+  tab.close()
+  other.click("Word by word")
+  var soaked = List<Text>()
+  for _ in 0..2 {
+    _ = player.next_word(other)
+    soaked.push(passing_with_speaker(other) else panic("a word is waiting"))
+    other.press("space")
+  }
+
+  other.reload()
+  expect other.is_visible("Resume") and other.is_visible("9 remarks to come")
+  expect other.texts(css(".name-tag"))[0] == bubbles[2].word.speaker.title
+  expect soaked + let_the_rest_pass(other).0 == reached
+}
+
+test "a menu's talk starts again at seconds, and on a reload with an empty sponge" {
+  tab = open_game("/?menu=42")
+  opening = tab.texts(css(".bubble"))
+  wait(15s)
+  expect tab.texts(css(".bubble")) != opening
+  tab.reload()
+  expect tab.texts(css(".bubble")) == opening and tab.is_visible("Pause")
+  soak_anything(tab)
+  tab.click("Seconds, please")
+  expect tab.texts(css(".bubble")) == opening and tab.is_visible("10 remarks to come")
+}
+
+fn is_asking(tab: BrowserTab) -> Bool { tab.is_visible("Give up on today?") }
+
+test "a link asks first, acts once, and resumes its menu if that's the saved day" {
+  tab = open_game()
+  splice(tab, "why")
+  ordinary = player.saved_diary(tab)
+  tab.visit("/?menu=42")
+  expect is_asking(tab)
+  tab.click("Keep playing")
+  for _ in 0..2 {
+    expect not is_asking(tab) and absorbed(tab) == ["why"] and menu_shown(tab) is none
+    expect player.saved_diary(tab) == ordinary
+    tab.reload()
+  }
+
+  tab.visit("/?menu=42")
+  tab.click("Start menu 42")
+  soak_anything(tab)
+  verdict = tab.texts(css(".verdict"))
+  tab.visit("/?menu=42")
+  expect not is_asking(tab) and tab.texts(css(".verdict")) == verdict
+  expect menu_shown(tab) == "Menu 42"
+  tab.visit("/?menu=43")
+  tab.click("Keep playing")
+
+  tab.click("New day")
+  tab.click("Start a new day")
+  tab.reload()
+  expect menu_shown(tab) is none and tab.count(css(".to-come")) == 0
+}
+
+test "a link with a bad number is reported once, and changes nothing" {
+  report = "That link has no such menu. Menus are numbered from 1 to 99999999."
+  tab = open_game()
+  splice(tab, "why")
+  before = player.saved_diary(tab)
+  tab.visit("/?menu={each("0", "100000000", "soup", "")}")
+  expect tab.is_visible(report) and not is_asking(tab)
+  expect absorbed(tab) == ["why"] and player.saved_diary(tab) == before
+  tab.reload()
+  expect not tab.is_visible(report)
 }
