@@ -1,8 +1,11 @@
 // How the day is going, and how it went.
+import browser
 import widgets/dialog
+import ./copying
 import ./day { Meal }
 import ./game
 import ./keepsakes
+import ./menu { Number }
 
 pub view Scoreboard() {
   <div class="scoreboard">
@@ -45,6 +48,18 @@ table rank(points: Int) -> Str {
   else        => "Porous Laureate"
 }
 
+// It has no sayings, which would give the talk away.
+fn copy_result(number: Number) {
+  var lines: List<Text> = ["The Eavesdropping Sponge, menu {number}"]
+  for i, said in game.today.sayings {
+    lines.push("{Meal.all[i].title}: {said.points().with_commas()}")
+  }
+
+  lines.push("Total: {game.today.points().with_commas()}")
+  lines.push("{window.location.origin}{window.location.pathname}?menu={number}")
+  copying.copy_text(lines.join("\n"))
+}
+
 pub view DayReview() {
   live points = game.today.points()
 
@@ -59,6 +74,13 @@ pub view DayReview() {
       }
     </ol>
     <p class="rank">"{@points.with_commas()} points: {rank(@points)}"</p>
+    if game.today.menu is some(number) {
+      <div class="row set-menu">
+        <strong>"Menu {number}"</strong>
+        <button on.click={copy_result(number)}>"Copy result"</button>
+        <button on.click={game.start_day(number)}>"Play it again"</button>
+      </div>
+    }
     <footer>
       if @points > 0 and @points == keepsakes.best_day {
         <span class="badge success">"Your best day yet"</span>

@@ -30,6 +30,7 @@ test "a whole day is added up, reviewed and remembered" {
   expect tab.texts(css(".review q")) == sayings
   expect tab.texts(css(".review .muddled small")) == ["Tea", "Dinner", "Midnight snack"]
   expect tab.is_visible("640 points: Promising Scourer") and tab.is_visible("Your best day yet")
+  expect not tab.is_visible("Copy result") and not tab.is_visible("Play it again")
   tab.press("escape")
   tab.click("Review the day")
   tab.click("Start a new day")

@@ -1,19 +1,9 @@
 // The fridge, beside the game.
 import icons { Icon }
-import widgets/toasts
+import ./copying
 import ./fridge { Note }
 import ./game
 import ./keepsakes
-
-action copy_note(note: Note) {
-  queue if running
-
-  if await Clipboard.write(note.text) {
-    toasts.show("Copied.", kind: :success)
-  } else {
-    toasts.show("This browser wouldn't copy it.", kind: :error)
-  }
-}
 
 pub view FridgeDoor() {
   live latest = game.wrung.map(said => keepsakes.note_for(said))
@@ -72,7 +62,7 @@ view PinnedNote(note: Note, is_latest: Bool) {
         class="ghost icon small"
         aria-label="Copy “{note.text}”"
         data-tip="Copy"
-        on.click={copy_note(note)}
+        on.click={copying.copy_text(note.text)}
       >
         <Icon name={icons.clipboard}/>
       </button>

@@ -3,7 +3,7 @@ import clock { FakeClock }
 import test_tabs { BrowserTab, css, open_blank_tab, wait }
 import time
 import ./day { Day, Diary, Meal }
-import ./family { Speaker }
+import ./family { Speaker, Word }
 import ./helpers { said_by }
 import ./player { absorbed, load_diary, open_game, soak_anything, splice }
 
@@ -51,11 +51,13 @@ test "Today's menu asks first if the day is under way" {
 
 // Puts these words in the sponge, and lets the last word of menu 42's talk go by.
 fn run_out_with(tab: BrowserTab, meal: Meal, text: Str) {
-  var diary = Diary { seed: 42, menu: 42, meal, wrung: List.filled(Int(meal), []), soaked: [] }
+  diary = Diary { seed: 42, menu: 42, meal, wrung: List.filled(Int(meal), []), soaked: [] }
+  run_out(tab, diary, said_by(:mum, text))
+}
+
+fn run_out(tab: BrowserTab, diary: Diary, soaked: [Word]) {
   talk = Day.resumed(diary)?.round.air.bubbles else panic("it's a day")
-  diary.soaked = said_by(:mum, text)
-  diary.heard = talk.size - 1
-  load_diary(tab, diary)
+  load_diary(tab, Diary { ..diary, soaked, heard: talk.size - 1 })
   tab.click("Resume")
   wait(6s)
 }
@@ -215,4 +217,50 @@ test "a link with a bad number is reported once, and changes nothing" {
   expect absorbed(tab) == ["why"] and player.saved_diary(tab) == before
   tab.reload()
   expect not tab.is_visible(report)
+}
+
+// The first words are each from a different person, and the rest from the last of those people.
+fn said_by_several(people: Size, text: Str) -> List<Word> {
+  var words = said_by(:gran, text)
+  for i, edit word in words { word.speaker = Speaker.all[min(i, people - 1)] }
+  words
+}
+
+test "a menu's result can be copied without its sayings, and the menu played again" {
+  set_time_limit(2m)
+  tab = open_game("/?menu=42")
+  opening = tab.texts(css(".bubble"))
+  wrung = [
+    said_by_several(1, "Gran knows who sneezed loudly"),
+    said_by_several(1, "the soggy"),
+    said_by_several(4, "the soggy ferret sneezed loudly again"),
+    said_by_several(5, "Gran knows who sneezed loudly"),
+  ]
+  diary = Diary { seed: 42, menu: 42, meal: :midnight, wrung, soaked: [], seconds_left: 1 }
+  run_out(
+    tab,
+    diary,
+    said_by_several(5, "geese who knit know Gran knows who sneezed loudly again today"),
+  )
+  tab.click("Review the day")
+  tab.click("Copy result")
+  (result, link) = (tab.copied() else "").cut_last('\n')
+  expect result == """
+    The Eavesdropping Sponge, menu 42
+    Breakfast: 80
+    Lunch: 0
+    Tea: 240
+    Dinner: 400
+    Midnight snack: 1,150
+    Total: 1,870
+    """
+  expect link == "https://page.test/?menu=42"
+  expect tab.is_visible("Copied.")
+
+  tab.click("Play it again")
+  expect menu_shown(tab) == "Menu 42" and tab.texts(css(".bubble")) == opening
+  expect tab.texts(css("[aria-current=step] span, .scoreboard b")) == ["Breakfast", "0"]
+  expect tab.is_visible("Best day: 1,870") and tab.is_focused("Hold to soak")
+  soak_anything(tab)
+  expect tab.is_visible("3 left today")
 }

@@ -27,6 +27,7 @@
 .review q { font: italic 1.1rem / 1.25 var(--font-heading) }
 .review .muddled q { color: var(--faint-ink); text-decoration: line-through }
 .review .badge { align-self: center; margin-right: auto }
+.review .set-menu strong { margin-right: auto }
 .rank { padding: 0.6rem; border-radius: 0.7rem; background: var(--sponge); font: 700 1.3rem var(--font-heading); text-align: center }
 
 @media (max-width: 640px) {
