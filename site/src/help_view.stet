@@ -21,13 +21,37 @@ pub view Help(on.close, children: view()) {
     <p>
       "Hold the button, the sponge or Space to soak up each word that touches the dotted line, and "
       "let go to let the talk pass. The sponge wrings itself out when it's full, so your sentence "
-      "has to end on its last word. There's no hurry: this family never stops talking."
+      "has to end on its last word. On an ordinary day there's no hurry, since the talk never ends."
     </p>
     <h3>"Points"</h3>
     <p>
       "A word earns {points_per_word}, and the meal's topic {points_for_topic}. A nested clause earns "
       "{points_per_depth}, one inside that {2 * points_per_depth}, and so on. It's all multiplied by "
       "the number of people you quote."
+    </p>
+    <h3>"Seconds"</h3>
+    <p>
+      "“Seconds, please” serves a meal again, with the same topic and an empty sponge. You get three "
+      "a day, and they can all go on one meal. Your best helping counts, or the earlier on a tie, and "
+      "every sentence is offered to the fridge. A set menu repeats its talk, and an ordinary day has "
+      "new remarks."
+    </p>
+    <h3>"Set menus"</h3>
+    <p>
+      "A set menu is a day with a number, and everyone who plays it hears the same talk. “Today's "
+      "menu” starts the one for your date, and an address ending “?menu=42” starts menu 42. The review "
+      "lets you play it again, or copy your result and its link for a friend. “New day” gives an "
+      "ordinary day."
+    </p>
+    <p>
+      "A menu's meals have 10, 15, 15, 20 and 20 remarks, which always offer a way to fill the sponge. "
+      "When the talk runs out, the sponge wrings out what it has, and a sentence scores however short "
+      "it is. Stars and advice don't look ahead, so the word that you need may never come."
+    </p>
+    <h3>"Reloads"</h3>
+    <p>
+      "A reload keeps your day, your points and the seconds that are left. A menu's talk goes on, "
+      "paused, from the word after the last one you soaked, or starts again if the sponge is empty."
     </p>
     <h3>"The sponge's grammar"</h3>
     <dl class="lessons">

@@ -1,4 +1,4 @@
-import test_tabs { wait }
+import test_tabs { css, wait }
 import ./helpers { said_by }
 import ./player { open_game, passing }
 import ./saying { Saying }
@@ -45,5 +45,14 @@ test "the help shows a pair, a question for the object, and one inside a sentenc
   tab.click("How to play")
   for example in ["you and I eloped", "who can you trust in the shed", "Gran knows who sneezed"] {
     expect tab.is_visible(example)
+  }
+}
+
+test "the help explains seconds, set menus and reloads" with test_tabs {
+  tab = open_game()
+  tab.click("How to play")
+  expect tab.texts(css(".help h3"))[..4] == ["Points", "Seconds", "Set menus", "Reloads"]
+  for words in ["three a day", "?menu=42", "10, 15, 15, 20 and 20", "When the talk runs out"] {
+    expect tab.has_text(css(".help"), words)
   }
 }
