@@ -76,7 +76,7 @@ pub view DayReview() {
     <p class="rank">"{@points.with_commas()} points: {rank(@points)}"</p>
     if game.today.menu is some(number) {
       <div class="row set-menu">
-        <strong>"Menu {number}"</strong>
+        <strong class="wide-only">"Menu {number}"</strong>
         <button on.click={copy_result(number)}>"Copy result"</button>
         <button on.click={game.start_day(number)}>"Play it again"</button>
       </div>

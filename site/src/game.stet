@@ -89,6 +89,12 @@ fn return_to_play() {
   Window.focus(if @wrung is none { "soak" } else { "verdict" })
 }
 
+// On a phone, the page may have been scrolled down to the end of a long verdict.
+pub fn show_talk_and_button() {
+  Window.scroll("html", 0, 0)
+  Window.scroll_into_view("soak")
+}
+
 pub fn let_word_pass() {
   if choices.pace != :word_by_word { return }
   @is_paused = false
@@ -159,6 +165,7 @@ pub action start_day(number: menu.Number?) {
     @waved_past = none
     @today = if number is some(set) { Day.of_menu(set) } else { new_day() }
     save_day()
+    show_talk_and_button()
   }
 
   return_to_play()

@@ -39,7 +39,9 @@ pub view Help(on.close, children: view()) {
     <h3>"Set menus"</h3>
     <p>
       "A set menu is a day with a number, and everyone who plays it hears the same talk. “Today's "
-      "menu” starts the one for your date, and an address ending “?menu=42” starts menu 42. The review "
+      "menu” starts the one for your date, and an address ending "
+      <code>"?menu=42"</code>
+      " starts menu 42. The review "
       "lets you play it again, or copy your result and its link for a friend. “New day” gives an "
       "ordinary day."
     </p>

@@ -6,6 +6,12 @@ import ./hints
 import ./score
 
 pub view Listening() {
+  task begin_in_view {
+    // A page that has just loaded doesn't scroll until it has been drawn.
+    _ = await Window.next_frame()
+    game.show_talk_and_button()
+  }
+
   <section class="panel listening" aria-label="In the sponge">
     <p>
       "Splice a sentence of exactly "

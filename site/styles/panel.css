@@ -55,6 +55,7 @@
   color: var(--ink);
   font-size: 1.2rem;
   font-weight: 700;
+  scroll-margin-bottom: 0.6rem;
   touch-action: none;
   user-select: none;
   -webkit-touch-callout: none;
@@ -69,4 +70,9 @@
 
   /* The button comes first, so that it stays under the thumb as the words wrap. */
   .panel.listening, .panel.listening footer { flex-direction: column-reverse }
+}
+
+/* On a phone that's turned sideways, the button has to come straight after the picture. */
+@media (max-height: 480px) and (orientation: landscape) {
+  .panel.listening { flex-direction: column-reverse }
 }

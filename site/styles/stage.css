@@ -24,3 +24,9 @@
 @media (max-width: 640px) {
   .stage > svg { width: 187.5%; margin-left: -31% }
 }
+
+/* A phone that's turned sideways shows the whole kitchen, small enough to leave room for the button. */
+@media (max-height: 480px) and (orientation: landscape) {
+  .stage { width: min(100%, 240dvh - 17rem); margin-inline: auto }
+  .stage > svg { width: 100%; margin-left: 0 }
+}
