@@ -32,17 +32,29 @@ pub fn Air.new() -> Air { Air { bubbles: [], position: 0, next_start: first_word
 
 // All of a set menu's talk for a meal, but for the first `heard` words.
 pub fn Air.of_script(script: [List<Word>], heard: Size) -> Air {
-  proved require heard <= menu.words_of(script).size
-  claim result.words_to_come() == menu.words_of(script)[heard..]
+  proved require heard <= menu.spoken(script).size
+  claim result.words_to_come() == menu.spoken(script)[heard..]
 
   var air = Air()
-  for remark in script { air.say(remark) }
+  for at, remark in script {
+    invariant air.position == 0 and air.next_start > 0
+    invariant every bubble in air.bubbles { bubble.soaked_at is none and bubble.start > 0 }
+    invariant air.bubbles.map(bubble => bubble.word) == menu.spoken(script[..at])
+
+    air.say(remark)
+  }
+
   air.skip(heard)
   air
 }
 
 // Drops the first words, and gives the next as long a run up to the sponge as a meal's first has.
 fn Air.skip(edit self, count: Size) {
+  proved require count <= @bubbles.size and @position == 0
+  proved require every bubble in @bubbles { bubble.soaked_at is none }
+  claim @waiting() == @bubbles
+  claim @bubbles.map(bubble => bubble.word) == (old @bubbles).map(bubble => bubble.word)[count..]
+
   @bubbles.remove_range(0, count)
   if @bubbles.is_empty() { return }
   @bubbles[0].resumes_talk = true
@@ -79,6 +91,15 @@ pub fn Air.in_sight(self) -> [Bubble] {
   edge = @position + view_ahead
   far_off = @bubbles.find_where(bubble => bubble.begins_remark and bubble.start > edge)
   @bubbles[..far_off else @bubbles.size]
+}
+
+// The words that are waiting are the last of those that were waiting `earlier`.
+pub spec fn Air.has_the_tail_of(self, earlier: Air) -> Bool {
+  is_tail(@waiting(), earlier.waiting())
+}
+
+spec fn is_tail(tail: [Bubble], bubbles: [Bubble]) -> Bool {
+  tail.size <= bubbles.size and tail == bubbles[bubbles.size - tail.size..]
 }
 
 // These words are waiting, in this order, and any after them have been said since `earlier`.
@@ -127,8 +148,10 @@ pub fn Air.drift(edit self, distance: Size) {
   // A word can be had until its end has passed the sponge, and no longer.
   claim @waiting() == waiting_at(old @waiting(), @position)
   claim @position == old @position + distance and @next_start == old @next_start
+  claim @has_the_tail_of(old self)
 
   proof passed_words_can_go(@bubbles, @position, @position + distance)
+  proof words_pass_in_order(@bubbles, @position, @position + distance)
   @position += distance
   out_of_sight = @position - view_behind
   @bubbles.retain(bubble => bubble.end >= out_of_sight)
@@ -152,6 +175,14 @@ pub fn Air.drift_into(edit self, edit sponge: Sponge, distance: Size) {
   claim sponge.words == old sponge.words + (old @waiting())[..taken].map(bubble => bubble.word)
   claim @waiting() == waiting_at((old @waiting())[taken..], @position)
   claim @position == old @position + distance and @next_start == old @next_start
+  claim @has_the_tail_of(old self)
+
+  // While there's room, it takes just the words that have reached it, and the rest are all waiting.
+  claim every bubble in (old @waiting())[..taken] { bubble.start <= @position }
+  claim if not sponge.is_full() {
+    @waiting() == (old @waiting())[taken..]
+      and (every bubble in @waiting() { bubble.start > @position })
+  }
 
   from = @position
   to = from + distance
@@ -162,6 +193,12 @@ pub fn Air.drift_into(edit self, edit sponge: Sponge, distance: Size) {
 
     invariant 0 <= gained <= waiting_at((old @bubbles)[..at], from).size
     invariant waiting_at(@bubbles[..at], from) == waiting_at((old @bubbles)[..at], from)[gained..]
+    invariant every bubble_taken in waiting_at((old @bubbles)[..at], from)[..gained] {
+      bubble_taken.start <= to
+    }
+
+    invariant sponge.is_full()
+      or (every left in waiting_at(@bubbles[..at], from) { left.start > to })
     invariant waiting_at(@bubbles[..at], from).is_empty()
       or sponge.is_full()
       or (every later in @bubbles[at..] { later.start > to })
@@ -182,4 +219,15 @@ proof fn passed_words_can_go(bubbles: [Bubble], from: Int, to: Int) {
     == waiting_at(bubbles, to)
 
   if bubbles.size > 0 { passed_words_can_go(bubbles[..bubbles.size - 1], from, to) }
+}
+
+proof fn words_pass_in_order(bubbles: [Bubble], from: Int, to: Int) {
+  require from <= to
+  require every later in 0..bubbles.size {
+    every earlier in 0..later { bubbles[earlier].end < bubbles[later].end }
+  }
+
+  claim is_tail(waiting_at(bubbles, to), waiting_at(bubbles, from))
+
+  if bubbles.size > 0 { words_pass_in_order(bubbles[..bubbles.size - 1], from, to) }
 }

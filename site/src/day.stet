@@ -323,6 +323,10 @@ pub fn Day.resumed(diary: Diary) -> Day? {
     none => not diary.could_be_true()
   }
 
+  claim if result is some(day) and day.round.talk is :scripted(words) {
+    day.round.air.words_to_come() == words[diary.heard..]
+  }
+
   if not diary.could_be_true() { return none }
   Diary { seed, meal, wrung, soaked, seconds_left, retry, menu: number, heard } = diary
   var sayings = List<Saying>()

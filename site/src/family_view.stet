@@ -12,7 +12,11 @@ live talker = {
   over_table = game.today.round.air.position + distance_to_table
   bubbles = game.today.round.air.bubbles
   has_more_to_say = bubbles.any(bubble => bubble.end >= over_table)
-  if has_more_to_say { bubbles.last_where(bubble => bubble.start <= over_table)?.word.speaker } else { none }
+  if has_more_to_say {
+    bubbles.last_where(bubble => bubble.start <= over_table)?.word.speaker
+  } else {
+    none
+  }
 }
 
 fn manner_of(speaker: Speaker) -> Manner {

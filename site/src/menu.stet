@@ -21,13 +21,19 @@ pub fn number_on(date: time.Date) -> Number? {
 // A meal's remarks, in the order that they're made.
 pub type Script = List<List<Word>>
 
-pub fn words_of(script: [List<Word>]) -> List<Word> { script.flat_map(remark => remark) }
+pub spec fn spoken(script: [List<Word>]) -> [Word] { script.flat_map(remark => remark) }
+
+pub fn words_of(script: [List<Word>]) -> List<Word> {
+  claim result == spoken(script)
+
+  script.flat_map(remark => remark)
+}
 
 // Few drafts are turned down, so this seldom needs more than one or two.
 pub fn script_for(number: Number, meal: Meal, topic: Str) -> Script {
   claim result.size == Speaker.all.size * meal.turns_each
-  claim mentions(words_of(result), topic)
-  claim offers_a_sentence(words_of(result), meal.capacity)
+  claim mentions(spoken(result), topic)
+  claim offers_a_sentence(spoken(result), meal.capacity)
 
   var rng = random.stream(number, Int(meal))
   loop {
@@ -71,7 +77,10 @@ fn stars_fill(talk: [Word], capacity: Capacity) -> Bool {
   claim if result { offers_a_sentence(talk, capacity) }
 
   var sponge = Sponge(capacity)
-  for word in talk {
+  for at, word in talk {
+    invariant sponge.capacity == capacity and can_be_soaked(sponge.words, talk[..at])
+    invariant if sponge.is_full() { is_sentence(texts(sponge.words)) }
+
     if hints.fits_next(sponge, word.text) { sponge.absorb(word) }
   }
 

@@ -48,12 +48,12 @@ pub fn Round.of_script(
   soaked: [Word],
   heard: Size,
 ) -> Round {
-  proved require soaked.size < capacity and heard <= menu.words_of(script).size
+  proved require soaked.size < capacity and heard <= menu.spoken(script).size
   proved require heard == 0 or soaked.size > 0
   claim result.sponge.words == soaked and result.sponge.capacity == capacity
   claim result.topic == topic and result.heard == heard
-  claim result.talk == :scripted(menu.words_of(script))
-  claim result.air.words_to_come() == menu.words_of(script)[heard..]
+  claim result.talk is :scripted(words) and words == menu.spoken(script)
+  claim result.air.words_to_come() == menu.spoken(script)[heard..]
 
   air = Air.of_script(script, heard)
   talk = Talk.scripted(menu.words_of(script))
@@ -103,13 +103,16 @@ pub fn Round.advance(edit self, distance: Size, is_holding: Bool) -> Saying? {
   }
 
   claim match result {
-    some(wrung) => wrung.words == soaked[..min(soaked.size, @sponge.capacity)] and @sponge.words.is_empty()
+    some(wrung) =>
+      wrung.words == soaked[..min(soaked.size, @sponge.capacity)] and @sponge.words.is_empty()
     none => @sponge.words == soaked and @has_drifted(old self, distance)
   }
 
   // A reload goes on from the word after the last one soaked.
   claim if result is none and @talk is :scripted(words) {
-    if soaked == old @sponge.words { @heard == old @heard } else {
+    if soaked == old @sponge.words {
+      @heard == old @heard
+    } else {
       words[@heard - 1] == soaked.last() and words[@heard..] == @air.words_to_come()
     }
   }

@@ -36,6 +36,7 @@ pub fn Saying.new(words: [Word], topic: Str, spare: Size = 0) -> Saying {
     }
   }
 
+  proof grammar.needs_its_fewest_words([:sentence], texts(words))
   outcome: Outcome = match checker.judge(texts(words), spare) {
     :accepted(readings) => {
       shape = richest_outline(readings, texts(words))
@@ -93,6 +94,7 @@ spec fn is_to_blame(trouble: Trouble, words: [Text], capacity: Int, at: Size) ->
 
 fn trouble_at(words: [Text], capacity: Size, at: Size) -> Trouble {
   proved require words.size <= capacity and checker.is_first_dead_end(words, capacity, at)
+  require capacity <= 1 << 48
   claim is_to_blame(result, words, capacity, at)
 
   proof grammar.less_room_never_helps(words[..at + 1], capacity - at - 1)
