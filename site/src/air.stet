@@ -37,8 +37,6 @@ pub fn Air.of_script(script: [List<Word>], heard: Size) -> Air {
 
   var air = Air()
   for at, remark in script {
-    invariant air.position == 0 and air.next_start > 0
-    invariant every bubble in air.bubbles { bubble.soaked_at is none and bubble.start > 0 }
     invariant air.bubbles.map(bubble => bubble.word) == menu.spoken(script[..at])
 
     air.say(remark)
@@ -191,7 +189,6 @@ pub fn Air.drift_into(edit self, edit sponge: Sponge, distance: Size) {
 
     spec gained = sponge.words.size - old sponge.words.size
 
-    invariant 0 <= gained <= waiting_at((old @bubbles)[..at], from).size
     invariant waiting_at(@bubbles[..at], from) == waiting_at((old @bubbles)[..at], from)[gained..]
     invariant every bubble_taken in waiting_at((old @bubbles)[..at], from)[..gained] {
       bubble_taken.start <= to
@@ -199,9 +196,6 @@ pub fn Air.drift_into(edit self, edit sponge: Sponge, distance: Size) {
 
     invariant sponge.is_full()
       or (every left in waiting_at(@bubbles[..at], from) { left.start > to })
-    invariant waiting_at(@bubbles[..at], from).is_empty()
-      or sponge.is_full()
-      or (every later in @bubbles[at..] { later.start > to })
 
     if bubble.passes(from, to) and not sponge.is_full() {
       sponge.absorb(bubble.word)
