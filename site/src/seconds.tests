@@ -1,4 +1,5 @@
 // Taking seconds on the page.
+import json
 import test_tabs { BrowserTab, css, wait }
 import ./day { Diary, Meal }
 import ./helpers { said_by }
@@ -131,4 +132,14 @@ test "on a phone, each helping starts with the talk and the soak button in view"
     wait(200ms)
     expect is_in_view(tab, css(".stage"), height) and is_in_view(tab, "Hold to soak", height)
   }
+}
+
+test "a day that was saved before there were seconds comes back as an ordinary day, with three" {
+  words = json.encode(said_by(:gran, "Gran knows who sneezed loudly"))
+  tab = open_game()
+  tab.store(:local, "day", `{"seed":42,"meal":"breakfast","wrung":[` + words + `],"soaked":[]}`)
+  tab.reload()
+  expect tab.is_visible("An ordinary day") and standing(tab) == ["80", "3 left today"]
+  tab.click("Seconds, please")
+  expect tab.count(css(".blank")) == 5 and scores(tab) == ["80", "80"]
 }
