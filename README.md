@@ -7,7 +7,8 @@ yourself out, and hope that it's a sentence: *Custard hears the vicar ducked.*
 A day has five meals, at which the sponge holds 5, 7, 9, 11 and 14 words. A word earns 10, the meal's
 topic 40, and a nested clause 30 times its depth. That's multiplied by the number of people quoted.
 The six best sayings go on the fridge. The browser keeps those, your best day, your settings and the
-day that you're playing.
+day that you're playing. Three times a day you can ask for seconds, and a set menu is a day that
+friends can compare.
 
 Stars mark the words that fit next, and can be turned off. P pauses, and ? explains the grammar. At
 the pace "Word by word", each word waits to be soaked or let past (→), and is announced to screen
@@ -40,6 +41,8 @@ same order, whatever their pace, soaking, seconds or reloads. Both kinds share t
   couldn't be completed in the sponge's full room. If every word fitted, or there are none, the first
   empty place is marked, and the page says that the talk ran out.
 - Stars and advice don't look ahead at the talk.
+- A menu's talk is worked out from its number, by way of the remarks' patterns, the dictionary and the
+  grammar. A release that changes those may change it, so day.tests pins the first hundred menus.
 
 ## Seconds
 
@@ -100,12 +103,13 @@ notes keep the points that they had.
 The proofs are about the values that the page keeps and draws from. They don't cover what's drawn, or
 show that a call ends without a panic.
 
-**The sponge returns exactly the words it absorbed, in order** (day.stet, air.stet, saying.stet).
+**Each helping returns exactly the words it absorbed, in order** (day.stet, round.stet, air.stet,
+saying.stet).
 
 - Proved: While it's held, it gains each word that passes and nothing else. Otherwise it gains
-  nothing. Exactly when it's full, its words become that meal's saying, which then stays as it is all
-  day. Each meal begins with an empty sponge.
-- Proved: Until the sponge is full, a word stays in the air until it has passed or been taken, and
+  nothing. Exactly when it's full, or a menu's last word has passed or been soaked, its words become
+  that helping's saying. Each helping begins with an empty sponge.
+- Proved: Until the sponge is wrung, a word stays in the air until it has passed or been taken, and
   can't be taken twice. A tap takes just the word that the air reports as passing.
 - Proved: A saying's text, which the speech bubble, the review and the fridge use, is its words in
   order, but for commas, capitals and a mark at the end.
@@ -113,12 +117,37 @@ show that a call ends without a panic.
   Where the commas and the capital go, and which mark ends a sentence. That whatever soaks blocks the
   context menu, for which test/context_menu.py needs Python and Chromium.
 
+**Everyone who plays a menu hears the same talk** (day.stet, round.stet, menu.stet).
+
+- Proved: A menu's topics and talk depend only on its number and the meal. Each helping begins with all
+  of that talk to come, and what's left is always the end of it, word for word and speaker for speaker.
+- Proved: A meal's talk has five remarks for each turn that the meal gives everyone.
+- Checked whenever a meal's talk is made: It mentions the topic, and some of its words, in order, fill
+  the sponge with a sentence. It's proved that a draft is only used if that's so.
+- Only tested: That such a draft is soon found, that the meals have 10, 15, 15, 20 and 20 remarks, and
+  that they're shared equally. The count of remarks, links, today's number and the copied result.
+
+**Seconds never lower a day's points, and no day has more than three** (day.stet).
+
+- Proved: A day's points never fall. It starts with three seconds, each meal that's served again takes
+  one, and none comes back. Seconds are served whenever a helping has been wrung and one is left, and
+  they keep the topic.
+- Proved: A helping takes the place of the one that counts just when it earns more. Earlier meals'
+  sayings stay as they are.
+- Only tested: That an ordinary day's seconds have new remarks, when a day counts as unfinished, and
+  that a helping starts in view on a phone.
+
+Each tab has its own copy of a day, so two tabs that opened the same saved day count its seconds apart.
+
 **A reload never changes the words or the points** (day.stet, game.stet).
 
-- Proved: Any day can be written as JSON and resumed. It then has the same meal, topics, soaked words
-  and sayings, with the same speakers, verdicts and points.
-- Only tested: That the page saves after each word and each new meal, and resumes that day as it opens.
-  The pause, the new remarks, several tabs, damaged or refused saves, and "New day".
+- Proved: Any day can be written as JSON and resumed. It then has the same menu, meal, topics, seconds
+  left, soaked words, counting helpings and latest verdict, with the same speakers and points.
+- Proved: Soaking a menu's word notes its place in the talk, and a resumed day goes on from the word
+  after that place. With an empty sponge, it goes on from the start.
+- Only tested: That the page saves after each word, and as a helping begins or is wrung, and resumes
+  that day as it opens. The pause, the new remarks, several tabs, older, damaged or refused saves, and
+  "New day".
 
 **Whatever fits the grammar is accepted, and nothing else is** (checker.stet, saying.stet).
 
@@ -132,7 +161,8 @@ show that a call ends without a panic.
 (checker.stet, saying.stet, hints.stet).
 
 - Proved: After that word, no choice of the game's words could fill the sponge with a sentence. After
-  each earlier word, some choice could.
+  each earlier word, some choice could. The first empty place is marked only if the words aren't a
+  sentence, the sponge isn't full, and some choice could have filled it after every one of them.
 - Proved: The word is blamed just when no sentence of any length could go on from it. When the room is
   blamed, a longer sentence could, and no shorter one.
 - Proved: The hints call a word fitting, or a sentence spoiled, by the same rule as the mark.
@@ -141,8 +171,8 @@ show that a call ends without a panic.
 **Joining speakers and nesting clauses earn more** (saying.stet, score.stet, outline.stet).
 
 - Proved: A sentence's points are the sum given above, worked out from its own words, speakers and
-  clauses, and its meal's topic. A muddle earns nothing, and a day earns what its sayings do. With all
-  else as good, more speakers or more nesting gives a higher score.
+  clauses, and its meal's topic. A muddle earns nothing, and a day earns what the helpings that
+  count do. With all else as good, more speakers or more nesting gives a higher score.
 - Proved: The clauses are worked out from a real reading of those words, and there are as many as it
   has. Each spans words that make its kind of clause, and is one deeper for each clause that it's
   inside. No other reading would have earned more.
@@ -175,8 +205,8 @@ Sound is only tested not to break the game. Nobody has listened to it, or tried 
 ## The code
 
 It's in site/src. The state is in game.stet, keepsakes.stet and choices.stet, and the views are in
-app.stet and the files that end in `_view`. The rest, but for sounds.stet, are rules with no state.
-The longer lemmas are in site/src/proofs.
+app.stet and the files that end in `_view`. The rest, but for sounds.stet and copying.stet, are rules
+with no state. The longer lemmas are in site/src/proofs.
 
 The page uses Stet's look, icons, dialog, toasts, tooltips and shortcuts. Space is handled by hand,
 since a shortcut can't be held. The fridge doesn't use extra/sortable, since its order is by score.
