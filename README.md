@@ -5,10 +5,10 @@ the sponge or Space to soak up words, and let go to let them pass. When you're f
 yourself out, and hope that it's a sentence: *Custard hears the vicar ducked.*
 
 A day has five meals, at which the sponge holds 5, 7, 9, 11 and 14 words. A word earns 10, the meal's
-topic 40, and a nested clause 30 times its depth. That's multiplied by the number of people quoted.
-The six best sayings go on the fridge. The browser keeps those, your best day, your settings and the
-day that you're playing. Three times a day you can ask for seconds, and a set menu is a day that
-friends can compare.
+topic 40, a nested clause 30 times its depth, and playing without hints 50. That's multiplied by the
+number of people quoted. The six best sayings go on the fridge. The browser keeps those, your best
+day, your settings and the day that you're playing. Three times a day you can ask for seconds, and a
+set menu is a day that friends can compare.
 
 Stars mark the words that fit next, and can be turned off. P pauses, and ? explains the grammar. At
 the pace "Word by word", each word waits to be soaked or let past (→), and is announced to screen
@@ -55,11 +55,24 @@ same order, whatever their pace, soaking, seconds or reloads. Both kinds share t
 - Every helping that's a sentence is offered to the fridge, once.
 - Each helping starts with the talk and the soak button in view.
 
+## The bonus for no hints
+
+- A sentence earns 50 more, before the speakers multiply it, just when hints were off from its first
+  word until it was wrung. Each helping is judged by itself, however short, and a muddle earns nothing.
+  The verdict's sum shows it as "no hints", and all points everywhere include it.
+- Hints are on for a new player, and may be switched freely while the sponge is empty. After that, a
+  moment of them loses the bonus, paused or not. Neither turning them off nor a reload brings it back.
+- Every tab shares the one setting, so turning hints on in any tab loses the bonus for each helping
+  that has words in it, whether it's open or only saved.
+- While hints are off and the bonus hasn't been lost, the page says so by the sponge's words. It goes
+  on saying so when the words can no longer make a sentence, since to stop would be a hint.
+- In a day that was saved before there was a bonus, no helping that had begun to fill earns it.
+
 ## Keeping the day
 
 - A reload or a later visit brings back the menu's number, the meal, the topics, the helpings that
-  count, the seconds left and the words in the sponge. It never adds, loses or reorders a word, or
-  changes what a saying earned.
+  count, the seconds left, the words in the sponge and whether they can earn the bonus. It never adds,
+  loses or reorders a word, or changes what a saying earned.
 - A wrung helping shows its verdict again, and isn't offered to the fridge again. One with words in the
   sponge comes back paused. An ordinary day then goes on with new remarks, and a menu from the word
   after the last one soaked. One with none begins again.
@@ -71,8 +84,8 @@ same order, whatever their pace, soaking, seconds or reloads. Both kinds share t
 - A day that was saved before there were menus comes back as an ordinary day, with three seconds.
 - A saved day that can't be read gives a new day. The game still plays if nothing can be saved, and
   says so once. A reload then gets the last day that could be.
-- Only the words are saved, and the topics and points are worked out again. So a release that changes
-  the topics or the scoring changes them for a saved day too.
+- Only the words and whether they had hints are saved, and the topics and points are worked out again.
+  So a release that changes the topics or the scoring changes them for a saved day too.
 
 ## The fridge
 
