@@ -14,16 +14,21 @@ pub type Saying {
   // The places that were still empty, if the talk ran out.
   pub readonly spare: Size,
   pub readonly topic: Text,
+  // Hints were off from its first word until it was wrung.
+  pub readonly is_unaided: Bool,
   pub readonly outcome: Outcome,
 }
   claim @words.size + @spare > 0
   claim if @outcome is :sense(shape, earned) {
-    @words.size > 0 and earned.is_for(@words, shape.clauses, @topic)
+    @words.size > 0
+      and earned.is_for(@words, shape.clauses, @topic)
+      and earned.is_unaided == @is_unaided
   }
 
-pub fn Saying.new(words: [Word], topic: Str, spare: Size = 0) -> Saying {
+pub fn Saying.new(words: [Word], topic: Str, spare: Size = 0, is_unaided: Bool = false) -> Saying {
   require words.size + spare > 0
   claim result.words == words and result.topic == topic and result.spare == spare
+  claim result.is_unaided == is_unaided
   claim (result.outcome is :sense(_, _)) == is_sentence(texts(words))
   claim if result.outcome is :sense(shape, _) { shape.has_the_clauses_of(texts(words)) }
   claim if result.outcome is :sense(shape, _) { is_richest(shape, texts(words)) }
@@ -40,19 +45,21 @@ pub fn Saying.new(words: [Word], topic: Str, spare: Size = 0) -> Saying {
   outcome: Outcome = match checker.judge(texts(words), spare) {
     :accepted(readings) => {
       shape = richest_outline(readings, texts(words))
-      :sense(shape, Score(words, shape.clauses, topic))
+      :sense(shape, Score(words, shape.clauses, topic, is_unaided))
     }
     :rejected(at) => :muddle(at, trouble_at(texts(words), words.size + spare, at))
     :unfinished => :muddle(words.size, :out_of_talk)
   }
 
-  Saying { words, spare, topic, outcome }
+  Saying { words, spare, topic, is_unaided, outcome }
 }
 
 pub fn Saying.capacity(self) -> Int { @words.size + @spare }
 
 // Judging its words again would give just the same.
-pub spec fn Saying.is_as_judged(self) -> Bool { self == Saying(@words, @topic, @spare) }
+pub spec fn Saying.is_as_judged(self) -> Bool {
+  self == Saying(@words, @topic, @spare, @is_unaided)
+}
 
 // This is the outline of one reading of the words, and no other reading nests more.
 spec fn is_richest(shape: Outline, words: [Text]) -> Bool {
@@ -105,7 +112,8 @@ fn trouble_at(words: [Text], capacity: Size, at: Size) -> Trouble {
 pub spec fn Saying.worth(self) -> Int {
   :sense(shape, _) = @outcome else return 0
   for_topic = if mentions(@words, @topic) { 40 } else { 0 }
-  (10 * @words.size + 30 * total_depth(shape.clauses) + for_topic) * people_quoted(@words)
+  bonus = if @is_unaided { 50 } else { 0 }
+  (10 * @words.size + 30 * total_depth(shape.clauses) + for_topic + bonus) * people_quoted(@words)
 }
 
 pub fn Saying.points(self) -> Int {
@@ -121,10 +129,24 @@ pub fn Saying.points(self) -> Int {
 pub proof fn richer_sayings_earn_more(plain: Saying, rich: Saying) {
   require rich.words.size >= plain.words.size
   require mentions(rich.words, rich.topic) or not mentions(plain.words, plain.topic)
+  require rich.is_unaided or not plain.is_unaided
   claim if plain.outcome is :sense(shallow, _) and rich.outcome is :sense(deep, _) {
     people = people_quoted(rich.words) - people_quoted(plain.words)
     depth = total_depth(deep.clauses) - total_depth(shallow.clauses)
     if people >= 0 and depth >= 0 and people + depth > 0 { rich.worth() > plain.worth() }
+  }
+}
+
+// Going without hints never costs a point or changes a verdict, and never pays for a muddle.
+pub proof fn the_bonus_changes_nothing_else(words: [Word], topic: Str, spare: Size) {
+  require words.size + spare > 0
+
+  spec aided = Saying(words, topic, spare, false)
+  spec unaided = Saying(words, topic, spare, true)
+  claim if is_sentence(texts(words)) {
+    unaided.worth() == aided.worth() + 50 * people_quoted(words)
+  } else {
+    unaided.worth() == 0 and unaided.outcome == aided.outcome
   }
 }
 

@@ -92,3 +92,24 @@ test "a muddle that was cut short is marked by the sponge's full room" {
   expect cut_short(text, capacity).outcome == :muddle(at, trouble)
   expect cut_short(text, capacity).points() == 0
 }
+
+test "a sentence without hints earns 50 more, before the speakers multiply it" {
+  knows = said_by(:gran, "Gran knows") + said_by(:pip, "who") + said_by(:dad, "sneezed loudly")
+  goose = said_by(:mum, "the goose") + said_by(:zoe, "sneezed loudly today")
+  for (words, topic, spare, aided, unaided) in [
+    (said_by(:zoe, "you and I eloped again"), "cat", 0, 50, 100),
+    (knows, "cat", 0, 240, 390),
+    (goose, "goose", 0, 180, 280),
+    (said_by(:zoe, "the goose sneezed"), "cat", 4, 30, 80),
+    (said_by(:zoe, "duck"), "cat", 13, 10, 60),
+  ] {
+    expect Saying(words, topic, spare: Size(spare)).points() == aided
+    expect Saying(words, topic, spare: Size(spare), is_unaided: true).points() == unaided
+  }
+}
+
+test "a muddle without hints still earns nothing" {
+  clumsy = Saying(said_by(:zoe, "the goose sneeze loudly today"), "cat", is_unaided: true)
+  expect clumsy.outcome == :muddle(2, :wrong_word) and clumsy.points() == 0
+  expect Saying([], "cat", spare: 5, is_unaided: true).points() == 0
+}

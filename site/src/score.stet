@@ -5,12 +5,14 @@ import ./outline { Clause }
 pub const points_per_word = 10
 pub const points_per_depth = 30
 pub const points_for_topic = 40
+pub const points_for_no_hints = 50
 
 pub data Score {
   words: Size,
   // The depths of all the nested clauses, added up.
   nesting: Size,
   is_on_topic: Bool,
+  is_unaided: Bool,
   speakers: Size,
 }
 
@@ -31,13 +33,14 @@ pub spec fn Score.is_for(self, words: [Word], clauses: [Clause], topic: Str) -> 
     and @speakers == people_quoted(words)
 }
 
-pub fn Score.new(words: [Word], clauses: [Clause], topic: Str) -> Score {
-  claim result.is_for(words, clauses, topic)
+pub fn Score.new(words: [Word], clauses: [Clause], topic: Str, is_unaided: Bool) -> Score {
+  claim result.is_for(words, clauses, topic) and result.is_unaided == is_unaided
 
   Score {
     words: words.size,
     nesting: nesting_of(clauses),
     is_on_topic: words.any(word => word.text == topic),
+    is_unaided,
     speakers: speakers_of(words).size,
   }
 }
@@ -66,8 +69,12 @@ pub fn Score.topic_points(self) -> Int {
   if @is_on_topic { points_for_topic } else { 0 }
 }
 
+pub fn Score.bonus_points(self) -> Int {
+  if @is_unaided { points_for_no_hints } else { 0 }
+}
+
 pub fn Score.total(self) -> Int {
-  (@word_points() + @nesting_points() + @topic_points()) * @speakers
+  (@word_points() + @nesting_points() + @topic_points() + @bonus_points()) * @speakers
 }
 
 pub proof fn speakers_and_nesting_earn_more(score: Score, more: Size) {
