@@ -4,7 +4,7 @@ import random
 import ./family { Word }
 import ./menu { Number }
 import ./remarks
-import ./round { Round }
+import ./round { Round, Spell }
 import ./saying { Saying }
 import ./sponge { Capacity }
 
@@ -129,20 +129,22 @@ fn round_for(
   seconds_left: SecondsLeft,
   soaked: [Word] = [],
   heard: Size = 0,
+  begun_in: Spell? = none,
 ) -> Round {
-  proved require soaked.size < meal.capacity
+  proved require soaked.size < meal.capacity and (begun_in is none or soaked.size > 0)
   proved require heard == 0
     or (soaked.size > 0 and number is some(set) and heard <= talk_at(meal, set).size)
 
   if number is some(set) {
-    return Round.of_script(meal.capacity, topic_at(meal, seed), script_at(meal, set), soaked, heard)
+    script = script_at(meal, set)
+    return Round.of_script(meal.capacity, topic_at(meal, seed), script, soaked, heard, begun_in)
   }
 
   // Endless talk depends on the seconds taken and on how much has been soaked, so a meal that's
   // served again or resumed doesn't start over.
   seconds_taken = seconds_a_day - seconds_left
   talk = (seconds_taken << 48) + (soaked.size << 40) + Int(seed) * Meal.all.size + Int(meal)
-  Round(meal.capacity, topic_at(meal, seed), talk, soaked)
+  Round(meal.capacity, topic_at(meal, seed), talk, soaked, begun_in)
 }
 
 // What this meal's latest helping wrung out, or none if the sponge is still listening.
@@ -175,7 +177,7 @@ pub fn Day.points(self) -> Int {
   @sayings.sum(said => said.points())
 }
 
-pub fn Day.advance(edit self, distance: Size, is_holding: Bool) {
+pub fn Day.advance(edit self, distance: Size, is_holding: Bool, spell: Spell? = none) {
   // The sponge holds just what it has soaked up, until that fills it or the talk runs out. That's
   // then this helping's saying.
   spec soaked = old @round.soaked_by(distance, is_holding)
@@ -188,6 +190,21 @@ pub fn Day.advance(edit self, distance: Size, is_holding: Bool) {
       and said.topic == @round.topic
   } else {
     not is_over and @round.sponge.words == soaked and @round.has_drifted(old @round, distance)
+  }
+
+  // A helping is unaided just when hints are off as it's wrung, and in the same spell as at its
+  // first word. Nothing that came before that word matters.
+  spec first_spell = if old @round.sponge.words.is_empty() { spell } else { old @round.begun_in }
+  claim if old @saying() is none {
+    match @saying() {
+      some(said) => said.is_unaided == (spell is not none and spell == first_spell)
+      none => soaked.is_empty() or @round.begun_in == first_spell
+    }
+  }
+
+  // The page never promises a bonus that isn't given, or keeps quiet about one that is.
+  claim if old @saying() is none {
+    old @round.can_earn_bonus(spell) == (@saying()?.is_unaided else @round.can_earn_bonus(spell))
   }
 
   // The meal's best helping counts, and the earlier on a tie.
@@ -204,7 +221,7 @@ pub fn Day.advance(edit self, distance: Size, is_holding: Bool) {
   claim @meal == old @meal and @round.topic == old @round.topic
 
   if @helping != :soaking { return }
-  wrung = @round.advance(distance, is_holding) else return
+  wrung = @round.advance(distance, is_holding, spell) else return
   if @sayings.size == Int(@meal) {
     @sayings.push(wrung)
     @helping = :counts
@@ -258,6 +275,12 @@ pub data Diary {
   menu: Number? = none,
   // A menu's talk goes on after this many words.
   heard: Size = 0,
+  // For each meal, whether the helping in `wrung` was made without hints.
+  unaided: [Bool; 5] = [false; 5],
+  // The same, for the helping in `retry` that was outdone.
+  is_outdone_unaided: Bool = false,
+  // The spell in which the first of `soaked` was soaked.
+  begun_in: Spell? = none,
 }
 
 pub Diary is Json
@@ -272,6 +295,8 @@ pub fn Day.diary(self) -> Diary {
     else => none
   }
 
+  var unaided = [false; 5]
+  for i, said in @sayings { unaided[i] = said.is_unaided }
   Diary {
     seed: @seed,
     meal: @meal,
@@ -281,6 +306,9 @@ pub fn Day.diary(self) -> Diary {
     retry,
     menu: @menu,
     heard: @round.heard,
+    unaided,
+    is_outdone_unaided: @helping is :outdone(latest) and latest.is_unaided,
+    begun_in: @round.begun_in,
   }
 }
 
@@ -299,6 +327,7 @@ fn Diary.could_be_true(self) -> Bool {
   }
 
   if not (fits_the_meal and fits_the_talk and @soaked.size < @meal.capacity) { return false }
+  if not @bonuses_have_helpings() { return false }
   for i, words in @wrung {
     if not @could_wring(words, Meal.all[i]) { return false }
   }
@@ -306,15 +335,21 @@ fn Diary.could_be_true(self) -> Bool {
   true
 }
 
+fn Diary.bonuses_have_helpings(self) -> Bool {
+  (@begun_in is none or @soaked.size > 0)
+    and (@retry is some(:outdone(_)) or not @is_outdone_unaided)
+    and Meal.all.all(meal => Int(meal) < @wrung.size or not @unaided[Int(meal)])
+}
+
 // Only a menu's talk can run out before the sponge is full.
 fn Diary.could_wring(self, words: [Word], meal: Meal) -> Bool {
   words.size == meal.capacity or (words.size < meal.capacity and @menu is not none)
 }
 
-fn saying_at(meal: Meal, seed: u32, words: [Word]) -> Saying {
+fn saying_at(meal: Meal, seed: u32, words: [Word], is_unaided: Bool) -> Saying {
   proved require words.size <= meal.capacity
 
-  Saying(words, topic_at(meal, seed), spare: meal.capacity - words.size)
+  Saying(words, topic_at(meal, seed), spare: meal.capacity - words.size, is_unaided: is_unaided)
 }
 
 pub fn Day.resumed(diary: Diary) -> Day? {
@@ -328,21 +363,25 @@ pub fn Day.resumed(diary: Diary) -> Day? {
   }
 
   if not diary.could_be_true() { return none }
-  Diary { seed, meal, wrung, soaked, seconds_left, retry, menu: number, heard } = diary
+  Diary { seed, meal, wrung, soaked, seconds_left, retry, menu: number, heard, .. } = diary
   var sayings = List<Saying>()
-  for i, words in wrung { sayings.push(saying_at(Meal.all[i], seed, words)) }
+  for i, words in wrung {
+    sayings.push(saying_at(Meal.all[i], seed, words, diary.unaided[i]))
+  }
+
   helping: Helping = match retry {
-    some(:outdone(words)) => :outdone(saying_at(meal, seed, words))
+    some(:outdone(words)) => :outdone(saying_at(meal, seed, words, diary.is_outdone_unaided))
     none if wrung.size > Int(meal) => :counts
     else => :soaking
   }
 
-  round = round_for(meal, seed, number, seconds_left, soaked, heard: heard)
+  round =
+    round_for(meal, seed, number, seconds_left, soaked, heard: heard, begun_in: diary.begun_in)
   Day { menu: number, meal, round, sayings, helping, seconds_left, seed }
 }
 
 // A reload never adds, loses or reorders a word, changes what a saying earned, or gives a second
-// back.
+// or a lost bonus back.
 pub proof fn a_day_outlasts_a_reload(day: Day) {
   claim json.try_decode<Diary>(json.encode(day.diary())) == day.diary()
   claim if Day.resumed(day.diary()) returns resumed {
@@ -350,6 +389,7 @@ pub proof fn a_day_outlasts_a_reload(day: Day) {
       and back.meal == day.meal
       and back.round.topic == day.round.topic
       and back.round.sponge == day.round.sponge
+      and back.round.begun_in == day.round.begun_in
       and back.sayings == day.sayings
       and back.helping == day.helping
       and back.seconds_left == day.seconds_left

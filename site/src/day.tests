@@ -278,3 +278,76 @@ test "the first hundred menus have the topics and the talk that they've always h
 
   expect digest == 3_058_548_002
 }
+
+type Play = soak_star | switch_hints | let_pass | reload
+
+// The model knows nothing of spells. It watches the hints at every moment, as the ticket has it.
+test "a helping earns the bonus just when hints were off from its first word" (
+  seed: u8,
+  is_a_menu: Bool,
+  plays: [Play; 24],
+) {
+  set_time_limit(2m)
+  var day = if is_a_menu { Day.of_menu(Number(Int(seed) + 1)) } else { Day(seed) }
+  var spell: Spell? = 0, spells = 0, was_aided = false
+  for play in plays.list() + List.filled(5, Play.soak_star) {
+    match play {
+      :soak_star => soak_a_star(edit day, spell)
+      :switch_hints => {
+        spells += 1
+        spell = if spell is none { u32(spells) } else { none }
+      }
+      :let_pass => day.advance(90, false, spell)
+      :reload => day = reloaded(day)
+    }
+
+    if day.saying() is some(said) {
+      plain = Saying(said.words, said.topic, spare: said.spare).points()
+      is_earned = plain > 0 and not was_aided and spell is not none
+      people = Set.of(said.words.map(word => word.speaker)).size
+      expect said.points() == plain + (if is_earned { 50 * people } else { 0 })
+      expect reloaded(day).saying() == said and reloaded(day).sayings == day.sayings
+      if day.seconds_left > 0 { day.serve_seconds() } else { day.serve_next_meal() }
+      if day.saying() is not none { break }
+      was_aided = false
+    } else {
+      if spell is none and not day.round.sponge.words.is_empty() { was_aided = true }
+      expect day.round.can_earn_bonus(spell) == (spell is not none and not was_aided)
+    }
+  }
+}
+
+fn soak_a_star(edit day: Day, spell: Spell?) {
+  while day.saying() is none {
+    if day.round.air.passing() is some(bubble)
+        and hints.fits_next(day.round.sponge, bubble.word.text) {
+      return day.advance(0, true, spell)
+    }
+
+    day.advance(60, false, spell)
+  }
+}
+
+test "a diary with a bonus for a helping that isn't there gives none" {
+  five = said_by(:pip, "you and I eloped again")
+  sound = Diary { seed: 1, meal: :lunch, wrung: [five], soaked: five[..1], begun_in: 7 }
+  expect Day.resumed(Diary { ..sound, unaided: [true, false, false, false, false] })?.points()
+    == 100
+  for damaged in [
+    Diary { ..sound, unaided: [false, true, false, false, false] },
+    Diary { ..sound, is_outdone_unaided: true },
+    Diary { ..sound, soaked: [] },
+  ] {
+    expect Day.resumed(damaged) is none
+  }
+}
+
+test "in a day that was saved before there was a bonus, only a helping still to fill can earn it" {
+  five = json.encode(said_by(:pip, "you and I eloped again"))
+  one = json.encode(said_by(:pip, "you"))
+  soaked = each(one, "[]")
+  text = `{"seed": 1, "meal": "lunch", "wrung": [` + five + `], "soaked": ` + soaked + "}"
+  diary = json.try_decode<Diary>(text) else panic("it reads back")
+  day = Day.resumed(diary) else panic("it's a day")
+  expect day.points() == 50 and day.round.can_earn_bonus(0) == (soaked == "[]")
+}

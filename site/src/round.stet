@@ -12,6 +12,10 @@ pub type Chatter { waiting_to_speak: List<Speaker> = [], rng: Rng }
 
 pub type Talk = endless(Chatter) | scripted(List<Word>)
 
+// Names one unbroken spell of hints being off. While they're on there's none, so they were off all
+// the way between two moments just when both are in the same spell.
+pub type Spell = u32
+
 pub type Round {
   pub readonly topic: Text,
   pub readonly sponge: Sponge,
@@ -19,10 +23,13 @@ pub type Round {
   pub readonly talk: Talk,
   // How many of a script's words there are, up to and with the last one that's in the sponge.
   pub readonly heard: Size = 0,
+  // The spell in which the sponge's first word was soaked.
+  pub readonly begun_in: Spell? = none,
 }
   // A sponge never stays full, because it wrings itself out.
   claim not @sponge.is_full()
   claim if @sponge.words.is_empty() or @talk is :endless(_) { @heard == 0 }
+  claim if @sponge.words.is_empty() { @begun_in is none }
   // Endless talk is always ahead of the sponge, so that new words come in from out of sight. What's
   // left of a script is the end of it, with nothing added, missing or out of order.
   claim match @talk {
@@ -31,14 +38,14 @@ pub type Round {
       and @air.words_to_come() == words[words.size - @air.waiting().size..]
   }
 
-pub fn Round.new(capacity: Capacity, topic: Str, seed: Int, soaked: [Word] = []) -> Round {
-  proved require soaked.size < capacity
+pub fn Round.new(capacity: Capacity, topic: Str, seed: Int, soaked: [Word] = [], begun_in: Spell? = none) -> Round {
+  proved require soaked.size < capacity and (begun_in is none or soaked.size > 0)
   claim result.sponge.words == soaked and result.sponge.capacity == capacity
-  claim result.topic == topic and result.talk is :endless(_)
+  claim result.topic == topic and result.talk is :endless(_) and result.begun_in == begun_in
 
   var air = Air(), chatter = Chatter { rng: random.new(seed) }
   chatter.keep_talking(edit air, topic)
-  Round { topic, sponge: holding(soaked, capacity), air, talk: :endless(chatter) }
+  Round { topic, sponge: holding(soaked, capacity), air, talk: :endless(chatter), begun_in }
 }
 
 pub fn Round.of_script(
@@ -47,17 +54,18 @@ pub fn Round.of_script(
   script: [List<Word>],
   soaked: [Word],
   heard: Size,
+  begun_in: Spell?,
 ) -> Round {
   proved require soaked.size < capacity and heard <= menu.spoken(script).size
-  proved require heard == 0 or soaked.size > 0
+  proved require (heard == 0 and begun_in is none) or soaked.size > 0
   claim result.sponge.words == soaked and result.sponge.capacity == capacity
-  claim result.topic == topic and result.heard == heard
+  claim result.topic == topic and result.heard == heard and result.begun_in == begun_in
   claim result.talk is :scripted(words) and words == menu.spoken(script)
   claim result.air.words_to_come() == menu.spoken(script)[heard..]
 
   air = Air.of_script(script, heard)
   talk = Talk.scripted(menu.words_of(script))
-  Round { topic, sponge: holding(soaked, capacity), air, talk, heard }
+  Round { topic, sponge: holding(soaked, capacity), air, talk, heard, begun_in }
 }
 
 fn holding(soaked: [Word], capacity: Capacity) -> Sponge {
@@ -91,8 +99,13 @@ pub spec fn Round.runs_out_by(self, distance: Size, is_holding: Bool) -> Bool {
     and (every bubble in @air.waiting() { bubble.end < to or (is_holding and bubble.start <= to) })
 }
 
+// Hints are off, and haven't been on since the first word was soaked, if one has been.
+pub fn Round.can_earn_bonus(self, spell: Spell?) -> Bool {
+  spell is not none and (@sponge.words.is_empty() or @begun_in == spell)
+}
+
 // Moves the talk along. If the sponge fills or the talk runs out, this returns what it wrings out.
-pub fn Round.advance(edit self, distance: Size, is_holding: Bool) -> Saying? {
+pub fn Round.advance(edit self, distance: Size, is_holding: Bool, spell: Spell? = none) -> Saying? {
   spec soaked = old @soaked_by(distance, is_holding)
   claim @sponge.capacity == old @sponge.capacity and @topic == old @topic
   claim if old @talk is :scripted(_) { @talk == old @talk } else { @talk is :endless(_) }
@@ -108,6 +121,13 @@ pub fn Round.advance(edit self, distance: Size, is_holding: Bool) -> Saying? {
     none => @sponge.words == soaked and @has_drifted(old self, distance)
   }
 
+  // The bonus is for a helping that's wrung in the spell in which its first word was soaked.
+  spec first_spell = if old @sponge.words.is_empty() { spell } else { old @begun_in }
+  claim match result {
+    some(wrung) => wrung.is_unaided == (spell is not none and spell == first_spell)
+    none => soaked.is_empty() or @begun_in == first_spell
+  }
+
   // A reload goes on from the word after the last one soaked.
   claim if result is none and @talk is :scripted(words) {
     if soaked == old @sponge.words {
@@ -117,8 +137,10 @@ pub fn Round.advance(edit self, distance: Size, is_holding: Bool) -> Saying? {
     }
   }
 
+  is_unaided = @can_earn_bonus(spell)
   room_before = @sponge.room()
   if is_holding { @air.drift_into(edit @sponge, distance) } else { @air.drift(distance) }
+  if room_before == @sponge.capacity and @sponge.room() < room_before { @begun_in = spell }
   var has_run_out = false
   match edit @talk {
     :endless(chatter) => chatter.keep_talking(edit @air, @topic)
@@ -132,7 +154,8 @@ pub fn Round.advance(edit self, distance: Size, is_holding: Bool) -> Saying? {
   spare = @sponge.room()
   if spare > 0 and not has_run_out { return none }
   @heard = 0
-  Saying(@sponge.wring(), @topic, spare: spare)
+  @begun_in = none
+  Saying(@sponge.wring(), @topic, spare: spare, is_unaided: is_unaided)
 }
 
 // Everyone has a turn before anyone has another, so no speaker is ever a long wait away.
