@@ -111,7 +111,7 @@ fn allowed(distance: Size) -> Size {
 
 fn advance(distance: Size) {
   room_before = @sponge.room()
-  @today.advance(distance, @is_holding)
+  @today.advance(distance, @is_holding, choices.spell)
   if @sponge.room() < room_before { sounds.gulp(@sponge.words.size) }
   if @sponge.room() < room_before or @wrung is not none { save_day() }
   if @wrung is some(said) { wring(said) }

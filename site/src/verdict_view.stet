@@ -116,7 +116,7 @@ view Brace(clause: Clause, at: Int) {
 }
 
 view Sum(earned: Score) {
-  has_extras = earned.nesting > 0 or earned.is_on_topic
+  has_extras = earned.nesting > 0 or earned.is_on_topic or earned.is_unaided
 
   <div class="sum">
     if has_extras { <span>"("</span> }
@@ -126,6 +126,9 @@ view Sum(earned: Score) {
     }
     if earned.is_on_topic {
       <span>"+"</span> <Term number={earned.topic_points()} label="topic"/>
+    }
+    if earned.is_unaided {
+      <span>"+"</span> <Term number={earned.bonus_points()} label="no hints"/>
     }
     if has_extras { <span>")"</span> }
     <span>"×"</span>
