@@ -1,5 +1,5 @@
 // Earning and losing the bonus for no hints on the page.
-import test_tabs { BrowserTab, css, role, wait }
+import test_tabs { BrowserTab, css, open_tab, role, wait }
 import ./day { Day, Diary }
 import ./family { Word }
 import ./helpers { said_by }
@@ -10,6 +10,8 @@ with test_tabs
 fn sum(tab: BrowserTab) -> Text { tab.texts(css(".sum > :not(.term), .term > *")).join(" ") }
 
 fn scores(tab: BrowserTab) -> List<Text> { tab.texts(css(".scoreboard b")) }
+
+fn offers_bonus(tab: BrowserTab) -> Bool { tab.is_visible("No hints: a sentence earns +50.") }
 
 fn switch_hints(tab: BrowserTab) { tab.click(role(:button, "Hints")) }
 
@@ -73,13 +75,16 @@ test "a moment of hints while paused loses the bonus, for that helping alone" {
   tab = open_breakfast()
   switch_hints(tab)
   for _ in 0..2 { soak_a_word(tab) }
+  expect offers_bonus(tab)
   tab.click("Pause")
   for _ in 0..2 { switch_hints(tab) }
   tab.click("Resume")
+  expect not offers_bonus(tab)
   fill_with(tab, "you and I eloped again")
   expect sum(tab) == without_bonus
 
   tab.click("On to lunch")
+  expect offers_bonus(tab)
   say(tab, "the soggy goose sneezed loudly again today")
   expect scores(tab) == ["50", "120", "170"]
 }
@@ -147,4 +152,99 @@ test "a helping that's outdone keeps its own bonus, and lends none to the one th
     expect scores(tab) == ["70", "70"]
     tab.reload()
   }
+}
+
+test "an empty sponge offers the bonus just while hints are off, which they aren't at first" {
+  tab = open_game()
+  for is_offered in [false, true, false, true] {
+    expect offers_bonus(tab) == is_offered
+    switch_hints(tab)
+  }
+}
+
+test "the offer doesn't give away that the words are spoiled" {
+  tab = open_game()
+  switch_hints(tab)
+  splice(tab, "the smell")
+  expect offers_bonus(tab)
+}
+
+type Interruption =
+  | reload
+  | other_choices
+  | hints
+  | hints_and_reloads
+  | hints_elsewhere
+  | hints_while_closed
+  | lost_choices
+
+test "only hints lose the bonus, in any tab, and nothing brings it back" {
+  interruption = each(Interruption.all)
+  var tab = open_game("/?menu=42")
+  switch_hints(tab)
+  soak_a_word(tab)
+  tab.press("p")
+  match interruption {
+    :reload => tab.reload()
+    :other_choices => tab.click("Word by word")
+    :hints => for _ in 0..2 { switch_hints(tab) }
+    :hints_and_reloads => for _ in 0..2 {
+      switch_hints(tab)
+      tab.reload()
+    }
+    :hints_elsewhere | :hints_while_closed => {
+      other = open_tab("/")
+      if interruption == :hints_while_closed { tab.close() }
+      for _ in 0..2 { switch_hints(other) }
+      if interruption == :hints_while_closed { tab = open_tab("/") }
+    }
+    :lost_choices => {
+      tab.store(:local, "choices", `{"has_sound": false}`)
+      switch_hints(tab)
+    }
+  }
+
+  is_kept = interruption is :reload | :other_choices
+  expect offers_bonus(tab) == is_kept
+  tab.click("Frantic")
+  tab.click("Resume")
+  soak_a_word(tab)
+  run_out(tab, said_by(:mum, "geese sneezed"))
+  expect scores(tab) == if is_kept { ["70", "70"] } else { ["20", "20"] }
+}
+
+test "losing the bonus in one tab doesn't save its day over another's" {
+  first = open_game()
+  switch_hints(first)
+  splice(first, "why")
+  second = open_tab("/?menu=42")
+  second.click("Start menu 42")
+  soak_a_word(second)
+  before = saved_diary(second)
+  expect offers_bonus(first) and offers_bonus(second)
+  for _ in 0..2 { switch_hints(first) }
+  expect not offers_bonus(first) and not offers_bonus(second) and saved_diary(second) == before
+}
+
+test "the bonus is earned and lost as usual if nothing can be saved" {
+  is_peeking = each(false, true)
+  tab = open_game()
+  tab.set_storage_full(true)
+  switch_hints(tab)
+  splice(tab, "why does")
+  if is_peeking {
+    for _ in 0..2 { switch_hints(tab) }
+  }
+
+  expect offers_bonus(tab) == not is_peeking
+  splice(tab, "the moon smell")
+  expect sum(tab) == if is_peeking { without_bonus } else { with_bonus }
+}
+
+test "a player who had hints off before there was a bonus earns it without touching them" {
+  tab = open_game()
+  tab.store(:local, "choices", `{"pace": "gentle", "has_hints": false, "has_sound": false}`)
+  tab.reload()
+  splice(tab, "why does the moon smell")
+  expect sum(tab) == with_bonus
 }

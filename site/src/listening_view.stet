@@ -26,7 +26,12 @@ pub view Listening() {
       }
     </ol>
     <footer>
-      <Advice/>
+      <div>
+        <Advice/>
+        if game.today.round.can_earn_bonus(choices.spell) {
+          <p class="bonus">"No hints: a sentence earns +{score.points_for_no_hints}."</p>
+        }
+      </div>
       <div class="controls">
         <TalkButton/>
         <SoakButton/>

@@ -108,6 +108,7 @@ test "on a phone, each helping starts with the talk and the soak button in view"
   set_time_limit(3m)
   (width, height) = each((320, 480), (360, 640), (640, 360), (844, 390))
   tab = open_game()
+  if each(false, true) { tab.click("Hints") }
   tab.resize(width, height)
   for address in ["/", "/?menu=42"] {
     tab.visit(address)

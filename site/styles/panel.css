@@ -14,6 +14,7 @@
 .panel footer { display: flex; gap: 0.75rem 1.25rem; align-items: center; justify-content: space-between }
 .panel footer button { flex: none }
 .panel mark { padding: 0.1em 0.4em; border-radius: 0.4em; background: var(--sponge); font-weight: 700 }
+.bonus { color: #1f6f78; font-size: 0.9rem; font-weight: 700 }
 .advice { color: var(--faint-ink) }
 
 .words { display: flex; flex-wrap: wrap; margin: 0 -3px; padding: 0; list-style: none }
