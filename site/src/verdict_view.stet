@@ -131,13 +131,15 @@ view Sum(earned: Score) {
       <span>"+"</span> <Term number={earned.bonus_points()} label="no hints"/>
     }
     if has_extras { <span>")"</span> }
-    <span>"×"</span>
-    <Term
-      number={earned.speakers}
-      label={if earned.speakers == 1 { "speaker" } else { "speakers" }}
-    />
-    <span>"="</span>
-    <Term number={earned.total()} label="points"/>
+    <div class="product">
+      <span>"×"</span>
+      <Term
+        number={earned.speakers}
+        label={if earned.speakers == 1 { "speaker" } else { "speakers" }}
+      />
+      <span>"="</span>
+      <Term number={earned.total()} label="points"/>
+    </div>
   </div>
 }
 

@@ -55,6 +55,8 @@
 .brace span { position: absolute; z-index: 1; padding-left: 0.45rem; white-space: nowrap }
 
 .sum { display: flex; flex-wrap: wrap; gap: 0.2rem 0.55rem; align-items: baseline; font-size: 1.25rem }
+/* A sum that's too long for one line breaks before the ×. */
+.product { display: flex; gap: inherit; align-items: baseline }
 .term { display: flex; flex-direction: column; align-items: center; line-height: 1.2 }
 .term small { color: var(--faint-ink); font-size: 0.78rem }
 .term:last-child b { padding: 0 0.5rem; border-radius: 0.5rem; background: var(--sponge) }
@@ -64,6 +66,11 @@
 .seconds button { height: 3rem; background: #f1e6cd }
 .seconds small { color: var(--faint-ink); font-size: 0.78rem }
 .verdict button.primary { height: 3rem; padding-inline: 1.4rem; font-size: 1.05rem; font-weight: 700 }
+
+@media (min-width: 641px) {
+  .verdict footer:has(.sum) { flex-wrap: wrap }
+  .onward { margin-left: auto }
+}
 
 @media (max-width: 640px) {
   .balloon { bottom: 66%; padding: 0.4em 0.7em; font-size: 4.6cqw }
