@@ -1,6 +1,6 @@
 // How to play, and a tour of the grammar. The talk waits while this is open.
 import widgets/dialog
-import ./score { points_for_topic, points_per_depth, points_per_word }
+import ./score { points_for_no_hints, points_for_topic, points_per_depth, points_per_word }
 
 table Lesson | title: Str          | example: Str {
   statement  | "Statements"        | "the soggy vicar tickled my ferret"
@@ -28,6 +28,11 @@ pub view Help(on.close, children: view()) {
       "A word earns {points_per_word}, and the meal's topic {points_for_topic}. A nested clause earns "
       "{points_per_depth}, one inside that {2 * points_per_depth}, and so on. It's all multiplied by "
       "the number of people you quote."
+    </p>
+    <p>
+      "With no hints, a sentence earns {points_for_no_hints} more before it's multiplied. Turn them "
+      "off with the star button before you soak your first word, and leave them off until the sponge "
+      "is wrung. Even a moment of hints, paused or not, loses the bonus for that helping."
     </p>
     <h3>"Seconds"</h3>
     <p>

@@ -56,3 +56,12 @@ test "the help explains seconds, set menus and reloads" with test_tabs {
     expect tab.has_text(css(".help"), words)
   }
 }
+
+test "the help explains the bonus for no hints, under Points" with test_tabs {
+  tab = open_game()
+  tab.click("How to play")
+  under_points = tab.texts(css(".help h3:first-of-type + p + p"))[0]
+  for words in ["no hints, a sentence earns 50 more", "your first word", "paused or not"] {
+    expect under_points.contains(words)
+  }
+}
