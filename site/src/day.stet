@@ -399,4 +399,13 @@ pub proof fn a_day_outlasts_a_reload(day: Day) {
         back.round.air.words_to_come() == words[day.round.heard..]
       })
   }
+
+  if Day.resumed(day.diary()) returns some(back) {
+    prove every i, said in day.sayings { day.diary().unaided[i] == said.is_unaided }
+    prove every i, said in back.sayings { back.diary().unaided[i] == said.is_unaided }
+    prove back.sayings.size == day.sayings.size
+    prove every i, said in day.sayings { back.sayings[i].words == said.words }
+    prove every i, said in day.sayings { back.sayings[i].is_unaided == said.is_unaided }
+    prove every i, said in day.sayings { back.sayings[i] == said }
+  }
 }

@@ -38,7 +38,13 @@ pub type Round {
       and @air.words_to_come() == words[words.size - @air.waiting().size..]
   }
 
-pub fn Round.new(capacity: Capacity, topic: Str, seed: Int, soaked: [Word] = [], begun_in: Spell? = none) -> Round {
+pub fn Round.new(
+  capacity: Capacity,
+  topic: Str,
+  seed: Int,
+  soaked: [Word] = [],
+  begun_in: Spell? = none,
+) -> Round {
   proved require soaked.size < capacity and (begun_in is none or soaked.size > 0)
   claim result.sponge.words == soaked and result.sponge.capacity == capacity
   claim result.topic == topic and result.talk is :endless(_) and result.begun_in == begun_in

@@ -141,12 +141,13 @@ pub proof fn richer_sayings_earn_more(plain: Saying, rich: Saying) {
 pub proof fn the_bonus_changes_nothing_else(words: [Word], topic: Str, spare: Size) {
   require words.size + spare > 0
 
-  spec aided = Saying(words, topic, spare, false)
-  spec unaided = Saying(words, topic, spare, true)
-  claim if is_sentence(texts(words)) {
-    unaided.worth() == aided.worth() + 50 * people_quoted(words)
-  } else {
-    unaided.worth() == 0 and unaided.outcome == aided.outcome
+  claim if Saying(words, topic, spare, false) returns aided
+      and Saying(words, topic, spare, true) returns unaided {
+    if is_sentence(texts(words)) {
+      unaided.worth() == aided.worth() + 50 * people_quoted(words)
+    } else {
+      unaided.worth() == 0 and unaided.outcome == aided.outcome
+    }
   }
 }
 
