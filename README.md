@@ -152,10 +152,27 @@ saying.stet).
 
 Each tab has its own copy of a day, so two tabs that opened the same saved day count its seconds apart.
 
+**A sentence earns the bonus just when hints were off from its first word** (day.stet, round.stet,
+saying.stet, choices.stet).
+
+Each unbroken spell of hints being off has a random number, which is kept with the settings. A helping
+notes the spell that its first word was soaked in, so nothing has to watch the hints in between.
+
+- Proved: A helping counts as having had no hints just when it's wrung in a spell, and that's the spell
+  of its first word. The test behind the page's offer of the bonus gives the same answer.
+- Proved: That adds 50 for each speaker to a sentence's points, and changes nothing about a muddle.
+  Without it, a sentence earns just what its words, nesting, topic and speakers come to.
+- Only tested: That the page passes on the right spell, and that there's a new one whenever hints are
+  turned off, in any tab. It could get the helping's own number again, once in four billion times.
+
+If the settings can't be saved, a reload forgets that hints were on. A tab that still runs a release
+from before the bonus doesn't number its spells, so its hints may go unnoticed.
+
 **A reload never changes the words or the points** (day.stet, game.stet).
 
 - Proved: Any day can be written as JSON and resumed. It then has the same menu, meal, topics, seconds
-  left, soaked words, counting helpings and latest verdict, with the same speakers and points.
+  left, soaked words, counting helpings and latest verdict, with the same speakers and points. The
+  words in the sponge keep the spell that they began in.
 - Proved: Soaking a menu's word notes its place in the talk, and a resumed day goes on from the word
   after that place. With an empty sponge, it goes on from the start.
 - Only tested: That the page saves after each word, and as a helping begins or is wrung, and resumes
@@ -183,9 +200,9 @@ Each tab has its own copy of a day, so two tabs that opened the same saved day c
 
 **Joining speakers and nesting clauses earn more** (saying.stet, score.stet, outline.stet).
 
-- Proved: A sentence's points are the sum given above, worked out from its own words, speakers and
-  clauses, and its meal's topic. A muddle earns nothing, and a day earns what the helpings that
-  count do. With all else as good, more speakers or more nesting gives a higher score.
+- Proved: A sentence's points are the sum given above, worked out from its own words, speakers,
+  clauses and bonus, and its meal's topic. A muddle earns nothing, and a day earns what the helpings
+  that count do. With all else as good, more speakers or more nesting gives a higher score.
 - Proved: The clauses are worked out from a real reading of those words, and there are as many as it
   has. Each spans words that make its kind of clause, and is one deeper for each clause that it's
   inside. No other reading would have earned more.
