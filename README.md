@@ -116,14 +116,18 @@ notes keep the points that they had.
 The proofs are about the values that the page keeps and draws from. They don't cover what's drawn, or
 show that a call ends without a panic.
 
+The rules about a day hold for one tab's copy of it. A reload gets whichever day was saved last, in any
+tab, and that may have fewer points or other words. Even a tab that nobody is playing saves its day when
+a menu's talk runs out. Two tabs that opened the same saved day count its seconds apart.
+
 **Each helping returns exactly the words it absorbed, in order** (day.stet, round.stet, air.stet,
 saying.stet).
 
-- Proved: While it's held, it gains each word that passes and nothing else. Otherwise it gains
-  nothing. Exactly when it's full, or a menu's last word has passed or been soaked, its words become
-  that helping's saying. Each helping begins with an empty sponge.
+- Proved: While the button is held, the sponge gains each word that passes and nothing else. Otherwise
+  it gains nothing. Exactly when it's full, or a menu's last word has passed or been soaked, its words
+  become that helping's saying. Each helping begins with an empty sponge.
 - Proved: Until the sponge is wrung, a word stays in the air until it has passed or been taken, and
-  can't be taken twice. A tap takes just the word that the air reports as passing.
+  can't be taken twice. A tap takes just the word that's over the sponge.
 - Proved: A saying's text, which the speech bubble, the review and the fridge use, is its words in
   order, but for commas, capitals and a mark at the end.
 - Only tested: That keys, pointers and fingers hold and let go, and how far the talk moves in a frame.
@@ -134,10 +138,10 @@ saying.stet).
 
 - Proved: A menu's topics and talk depend only on its number and the meal. Each helping begins with all
   of that talk to come, and what's left is always the end of it, word for word and speaker for speaker.
-- Proved: A meal's talk has five remarks for each turn that the meal gives everyone.
+- Proved: A meal has the same number of remarks on every menu.
 - Checked whenever a meal's talk is made: It mentions the topic, and some of its words, in order, fill
-  the sponge with a sentence. It's proved that a draft is only used if that's so.
-- Only tested: That such a draft is soon found, that the meals have 10, 15, 15, 20 and 20 remarks, and
+  the sponge with a sentence. It's proved that only talk that passes this check is used.
+- Only tested: That such talk is soon found, that the meals have 10, 15, 15, 20 and 20 remarks, and
   that they're shared equally. The count of remarks, links, today's number and the copied result.
 
 **Seconds never lower a day's points, and no day has more than three** (day.stet).
@@ -148,33 +152,30 @@ saying.stet).
 - Proved: A helping takes the place of the one that counts just when it earns more. Earlier meals'
   sayings stay as they are.
 - Only tested: That an ordinary day's seconds have new remarks, when a day counts as unfinished, and
-  that a helping starts in view on a phone.
-
-Each tab has its own copy of a day, so two tabs that opened the same saved day count its seconds apart.
+  that a helping starts in view on a phone. In some short windows it doesn't (see REVIEWS.md).
 
 **A sentence earns the bonus just when hints were off from its first word** (day.stet, round.stet,
 saying.stet, choices.stet).
 
-Each unbroken spell of hints being off has a random number, which is kept with the settings. A helping
-notes the spell that its first word was soaked in, so nothing has to watch the hints in between.
+A spell is an unbroken stretch of time with hints off. Each has a random number, kept with the settings.
 
-- Proved: A helping counts as having had no hints just when it's wrung in a spell, and that's the spell
-  of its first word. The test behind the page's offer of the bonus gives the same answer.
-- Proved: That adds 50 for each speaker to a sentence's points, and changes nothing about a muddle.
+- Proved: A sentence earns the bonus just when its first word was soaked, and the sponge was wrung, in
+  the same spell. The page's offer of the bonus goes by the same rule.
+- Proved: The bonus adds 50 for each speaker to a sentence's points, and changes nothing about a muddle.
   Without it, a sentence earns just what its words, nesting, topic and speakers come to.
-- Only tested: That the page passes on the right spell, and that there's a new one whenever hints are
-  turned off, in any tab. It could get the helping's own number again, once in four billion times.
+- Only tested: Noticing the hints, so that turning them on in any tab ends the spell, and turning them
+  off begins a new one. Once in four billion times, the new one gets the helping's number again.
 
-If the settings can't be saved, a reload forgets that hints were on. A tab that still runs a release
-from before the bonus doesn't number its spells, so its hints may go unnoticed.
+If the settings can't be saved, a reload forgets that hints were on. In a tab that still runs a release
+from before the bonus, hints may go unnoticed, and changing any setting may lose the bonus.
 
 **A reload never changes the words or the points** (day.stet, game.stet).
 
 - Proved: Any day can be written as JSON and resumed. It then has the same menu, meal, topics, seconds
   left, soaked words, counting helpings and latest verdict, with the same speakers and points. The
   words in the sponge keep the spell that they began in.
-- Proved: Soaking a menu's word notes its place in the talk, and a resumed day goes on from the word
-  after that place. With an empty sponge, it goes on from the start.
+- Proved: A resumed menu goes on from the word after the last one soaked. With an empty sponge, the
+  meal's talk starts again.
 - Only tested: That the page saves after each word, and as a helping begins or is wrung, and resumes
   that day as it opens. The pause, the new remarks, several tabs, older, damaged or refused saves, and
   "New day".
@@ -192,22 +193,22 @@ from before the bonus doesn't number its spells, so its hints may go unnoticed.
 
 - Proved: After that word, no choice of the game's words could fill the sponge with a sentence. After
   each earlier word, some choice could. The first empty place is marked only if the words aren't a
-  sentence, the sponge isn't full, and some choice could have filled it after every one of them.
-- Proved: The word is blamed just when no sentence of any length could go on from it. When the room is
-  blamed, a longer sentence could, and no shorter one.
+  sentence yet, but more words could still have filled the sponge with one.
+- Proved: The word is blamed just when no sentence of any length could go on from it. The room is
+  blamed when some sentence could, but only one that's too long for the sponge.
 - Proved: The hints call a word fitting, or a sentence spoiled, by the same rule as the mark.
 - Only tested: The explanation's wording, and that the advice always has something to suggest.
 
 **Joining speakers and nesting clauses earn more** (saying.stet, score.stet, outline.stet).
 
-- Proved: A sentence's points are the sum given above, worked out from its own words, speakers,
-  clauses and bonus, and its meal's topic. A muddle earns nothing, and a day earns what the helpings
-  that count do. With all else as good, more speakers or more nesting gives a higher score.
+- Proved: A sentence's points are the sum at the top of this page, worked out from its own words,
+  speakers, clauses and bonus, and its meal's topic. A muddle earns nothing, and a day earns what the
+  helpings that count do. With all else as good, more speakers or more nesting gives a higher score.
 - Proved: The clauses are worked out from a real reading of those words, and there are as many as it
   has. Each spans words that make its kind of clause, and is one deeper for each clause that it's
   inside. No other reading would have earned more.
 - Only tested: Which parts of the grammar count as nested clauses, and that each clause begins and
-  ends just where that reading has it.
+  ends just where that reading has it. That decides how deep a clause is, and so what it earns.
 
 **The best sayings are pinned to the fridge** (fridge.stet, keepsakes.stet, app.stet).
 
@@ -215,17 +216,15 @@ from before the bonus doesn't number its spells, so its hints may go unnoticed.
   away, or pushes one off, if it's already up with as many points or six others are as good. A new
   saying never displaces one that it ties with. Taking a note down leaves all the others as they were.
 - Proved: The note that's made for a saying has its text, points and speakers. No note is pinned
-  unless it earned something, so no muddle's is. The page only pins and unpins by way of `offer` and
-  `take_down`.
-- Proved: Pinning gives a note a later turn than any before it, and equals are in the order of their
-  turns. Undo brings a note back with the turn that it had, unless its saying is up again, or each of
-  the six on the fridge is better or older.
+  unless it earned something, so no muddle's is.
+- Proved: Notes with equal points are in the order that they were pinned. Undo brings a note back to
+  its place among them, unless its saying is up again, or six others are better or older.
 - Proved: Of the notes that were read from a save, each that earned something is up at its best, unless
   six others are as good. No other is up, and the fridge knows if any was unreadable or earned nothing.
 - Only tested: Finding the notes in a damaged save, that equals keep their saved order, and that the
   player is told.
 - Only tested: That each sentence is offered to the fridge, that a note's button takes down that note,
-  that a turn outlasts being saved, and that the fridge and the best day are saved.
+  and that the fridge, the order of its pinning and the best day are saved.
 
 It's also only tested that the family's own remarks fit the grammar, that everyone gets a turn, and
 that the page shows the right words, mark, stars and figures.
