@@ -54,3 +54,38 @@ test "a swipe that begins on the family scrolls the page" {
   tab.finger_move(css(picture), 650, 300)
   expect top_of_page(tab) < top - 20.0 and tab.attribute("Hold to soak", "aria-pressed") == "false"
 }
+
+// A finger lands here, waits, and slides off in a direction that changes with `turn`.
+fn soaks_until_lifted(tab: BrowserTab, target: Str, x: Int, y: Int, turn: Int, time: Duration) {
+  (right, down) = [(0, -60), (60, 0), (0, 60), (-60, 0)][turn % 4]
+  top = top_of_page(tab)
+  tab.finger_down(target, F64(x), F64(y))
+  wait(time)
+  tab.finger_move(target, F64(x + right), F64(y + down))
+  expect (x, y, tab.attribute("Hold to soak", "aria-pressed")) == (x, y, some("true"))
+  expect top_of_page(tab) == top
+  tab.finger_up()
+  expect tab.attribute("Hold to soak", "aria-pressed") == "false"
+}
+
+// The face is redrawn under the finger as it lands, and a pore as its word is soaked.
+test "wherever a finger begins to soak, it goes on until it's lifted, however it slides" {
+  set_time_limit(3m)
+  tab = open_on_a_phone()
+  var turn = 0
+  for x in 261..=399 by 23 {
+    for y in 340..=436 by 24 {
+      soaks_until_lifted(tab, css(picture), x, y, turn, 0s)
+      turn += 1
+    }
+  }
+
+  for x in 20..=170 by 50 {
+    soaks_until_lifted(tab, "Hold to soak", x, 30, turn, 0s)
+    turn += 1
+  }
+
+  expect absorbed(tab).is_empty()
+  soaks_until_lifted(tab, css(picture), 264, 404, 0, 2700ms)
+  expect absorbed(tab) == ["why"]
+}
