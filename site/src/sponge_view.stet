@@ -26,11 +26,13 @@ pub view SpongeFigure() {
     style.scale="{@swelling}"
     on.pointerdown={if event.button == 0 { game.hold(:pointer(event.id)) }}
     on.pointermove={}
+    // Inside an SVG, `touch-action` doesn't stop the browser from taking a finger over to scroll.
+    on.touchmove.prevent={}
     on.contextmenu.prevent={}
   >
     if game.wrung is some(said) { <Spray words={said.words}/> }
     <g class="body">
-      <g class="inked">
+      <g class="inked flesh">
         <rect x="-88" y="-40" width="176" height="40" rx="12" fill="#3f8f5f"/>
         <path
           d="M-90-22V-104Q-90-126-66-126Q0-132 66-126Q90-126 90-104V-22Q0-16-90-22Z"

@@ -1,4 +1,6 @@
-.sponge { cursor: pointer; touch-action: none; -webkit-touch-callout: none; transition: scale 0.35s cubic-bezier(0.3, 2.4, 0.5, 1) }
+.sponge { cursor: pointer; pointer-events: none; -webkit-touch-callout: none; transition: scale 0.35s cubic-bezier(0.3, 2.4, 0.5, 1) }
+/* A touch's moves go to the shape that it began on, so that mustn't be one that's redrawn, as the eyes are. */
+.sponge .flesh { pointer-events: auto }
 .sponge .pore { fill: #e8b22a }
 .sponge .stain { fill: var(--voice) }
 .sponge .eyes { transform-origin: 0 -82px; animation: blink 5s infinite }
