@@ -1,22 +1,45 @@
 // Where things are in the window. These all run in Chromium.
 import json
 import test_tabs { BoundingBox, BrowserTab, css, open_blank_tab, wait }
-import ./day { Diary, Meal }
+import ./day { Day, Diary, Meal }
+import ./helpers { said_by }
+import ./menu { Number }
 import ./player { absorbed }
 
 with test_tabs
 
 data Extent { width: Int, height: Int }
 
+// The README's limits, both sides of each size at which the styles change, and some between.
+fn any_window() -> List<Extent> {
+  var windows = List<Extent>()
+  for width in [320, 335, 350, 365, 390, 480, 560, 640, 641, 700, 760, 850, 959, 960, 1366, 2560] {
+    for height in [340, 480, 481, 550, 650, 1300] {
+      if width >= 640 or height >= 550 { windows.push(Extent { width, height }) }
+    }
+  }
+
+  windows
+}
+
 // Menu 42, as this meal begins.
 fn start_of(meal: Meal) -> Diary {
   Diary { seed: 42, menu: 42, meal, wrung: List.filled(Int(meal), []), soaked: [] }
 }
 
+// This is as if from another tab, since a click on the settings might scroll the page.
+fn choose(tab: BrowserTab, pace: Str, has_hints: Bool) {
+  tab.store(
+    :local,
+    "choices",
+    "\{\"has_sound\":false,\"pace\":\"{pace}\",\"has_hints\":{has_hints}}",
+  )
+}
+
 fn open_in(window: Extent, diary: Diary, has_hints: Bool = true) -> BrowserTab {
   tab = open_blank_tab()
   tab.resize(window.width, window.height)
-  tab.store(:local, "choices", `{"has_sound": false, "has_hints": ` + "{has_hints}}")
+  choose(tab, "gentle", has_hints)
   tab.store(:local, "day", json.encode(diary))
   tab.set_frame_rate(10)
   tab.set_reduced_motion(true)
@@ -76,4 +99,39 @@ test "on a laptop, the buttons stay put and in view through a midnight snack" {
   expect before.all(box => window.shows(box))
   while soak_a_word(tab) { expect buttons(tab) == before }
   expect absorbed(tab).size == 14
+}
+
+// Where the buttons are on the page, however it's scrolled, and how long the page is.
+fn measure(tab: BrowserTab, window: Extent) -> (List<BoundingBox>, F64) {
+  tab.resize(window.width, window.height)
+  boxes = tab.bounding_boxes(css("main, .controls button"))
+  page = boxes[0]
+  (boxes[1..].map(box => BoundingBox { ..box, y: box.y - page.y }), page.height)
+}
+
+// A page that got shorter would move the buttons too, if it had been scrolled to its end.
+test "in any window, nothing that happens in a helping moves the buttons or shortens the page" {
+  set_time_limit(5m)
+  number: Number = 99_999_999
+  start = Diary { ..start_of(:midnight), seed: number, menu: number }
+  talk = Day.resumed(start)?.round.air.bubbles else panic("it's a day")
+  windows = any_window()
+  tab = open_in(windows[0], start, has_hints: false)
+  tab.press("p")
+  var before = windows.map(window => measure(tab, window))
+  for (text, heard, pace, has_hints) in [
+    ("the", 1, "word_by_word", true),
+    ("the {"magnificent ".repeat(6)}", talk.size / 2, "chatty", false),
+    ("the {"magnificent ".repeat(6)} the the the the the the", talk.size - 1, "frantic", true),
+  ] {
+    choose(tab, pace, has_hints)
+    player.load_diary(tab, Diary { ..start, soaked: said_by(:mum, text), heard })
+    if pace != "chatty" { tab.press("p") }
+    for i, window in windows {
+      (places, length) = measure(tab, window)
+      expect (window, places) == (window, before[i].0)
+      expect (window, length >= before[i].1) == (window, true)
+      before[i].1 = length
+    }
+  }
 }
