@@ -135,3 +135,40 @@ test "in any window, nothing that happens in a helping moves the buttons or shor
     }
   }
 }
+
+// The picture has the floating words and their speakers' names in it.
+fn out_of_view(tab: BrowserTab, window: Extent) -> List<Text> {
+  parts: List<Text> = [".stage", "mark", "#soak"]
+  parts.filter(part => not window.shows(tab.bounding_box(css(part))))
+}
+
+test "in a short window or on a phone, each of menu 42's helpings starts in view" {
+  set_time_limit(4m)
+  (width, height) = each(
+    (950, 490),
+    (900, 500),
+    (700, 490),
+    (640, 340),
+    (390, 664),
+    (360, 640),
+    (320, 550),
+    (844, 340),
+  )
+  window = Extent { width, height }
+  tab = open_in(window, Diary { seed: 1, meal: :breakfast, wrung: [], soaked: [] })
+  tab.visit("/?menu=42")
+  wait(200ms)
+  expect out_of_view(tab, window) == [] and tab.texts(css("mark")) == ["kettle"]
+  for (meal, button) in [
+    (Meal.breakfast, "On to lunch"),
+    (Meal.lunch, "On to tea"),
+    (Meal.tea, "On to dinner"),
+    (Meal.dinner, "On to midnight snack"),
+    (Meal.midnight, "Seconds, please"),
+  ] {
+    player.load_diary(tab, Diary { ..start_of(meal), wrung: List.filled(Int(meal) + 1, []) })
+    tab.click(button)
+    wait(200ms)
+    expect out_of_view(tab, window) == []
+  }
+}
