@@ -172,3 +172,15 @@ test "in a short window or on a phone, each of menu 42's helpings starts in view
     expect out_of_view(tab, window) == []
   }
 }
+
+test "in any window, a helping starts with the talk, the topic and the soak button in view" {
+  set_time_limit(5m)
+  windows = any_window()
+  tab = open_in(windows[0], start_of(:midnight), has_hints: false)
+  for window in windows {
+    tab.resize(window.width, window.height)
+    tab.reload()
+    wait(200ms)
+    expect (window, out_of_view(tab, window)) == (window, [])
+  }
+}
