@@ -92,7 +92,8 @@ fn return_to_play() {
 // On a phone, the page may have been scrolled down to the end of a long verdict.
 pub fn show_talk_and_button() {
   Window.scroll("html", 0, 0)
-  Window.scroll_into_view("soak")
+  Window.scroll_into_view("brief")
+  Window.scroll_into_view("stage")
 }
 
 pub fn let_word_pass() {

@@ -13,30 +13,32 @@ pub view Listening() {
   }
 
   <section class="panel listening" aria-label="In the sponge">
-    <p>
-      "Splice a sentence of exactly "
-      <strong>"{game.sponge.capacity} words"</strong>
-      ". Mix speakers and nest clauses to earn more, and work in "
-      <mark>{game.today.round.topic}</mark>
-      " for +{score.points_for_topic}."
-    </p>
+    // Whatever changes size in a helping comes after this, so that it can't move the buttons.
+    <header id="brief">
+      <p>
+        "Splice a sentence of exactly "
+        <strong>"{game.sponge.capacity} words"</strong>
+        <span class="wide-only">". Mix speakers and nest clauses to earn more"</span>
+        ", and work in "
+        <mark>{game.today.round.topic}</mark>
+        " for +{score.points_for_topic}."
+      </p>
+      <div class="controls">
+        <TalkButton/>
+        <SoakButton/>
+      </div>
+    </header>
     <ol class="words" aria-label="Absorbed words" aria-live="polite">
       for at in 0..game.sponge.capacity {
         <li><Place words={game.sponge.words} at={at}/></li>
       }
     </ol>
-    <footer>
-      <div>
-        <Advice/>
-        if game.today.round.can_earn_bonus(choices.spell) {
-          <p class="bonus">"No hints: a sentence earns +{score.points_for_no_hints}."</p>
-        }
-      </div>
-      <div class="controls">
-        <TalkButton/>
-        <SoakButton/>
-      </div>
-    </footer>
+    <div class="prompts">
+      <Advice/>
+      if game.today.round.can_earn_bonus(choices.spell) {
+        <p class="bonus">"No hints: a sentence earns +{score.points_for_no_hints}."</p>
+      }
+    </div>
     if choices.pace == :word_by_word { <Announcer/> }
   </section>
 }

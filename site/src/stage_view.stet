@@ -6,7 +6,7 @@ import ./sponge_view { SpongeFigure }
 import ./stream_view { Stream }
 
 pub view Stage() {
-  <div class="stage at-{game.today.meal.name}">
+  <div id="stage" class="stage at-{game.today.meal.name}">
     <svg
       viewBox="0 20 1200 500"
       role="img"

@@ -32,7 +32,8 @@
 
 @media (max-width: 640px) {
   .scoreboard, .menu-bar { column-gap: 0.4rem; font-size: 0.8rem }
-  .menu-bar { padding-left: 0.6rem; white-space: normal }
+  /* It's no taller on two lines than on one, so the count of remarks can't move what's below. */
+  .menu-bar { padding-left: 0.6rem; line-height: 1; white-space: normal }
   :is(.scoreboard, .menu-bar) button { padding-inline: 0.5rem; font-size: inherit }
   .scoreboard li:not([aria-current="step"]) { display: none }
 }

@@ -17,6 +17,8 @@
 .by-zoe { --voice: #2a5aa8; --pale-voice: #d6e6ff }
 .by-pip { --voice: #a9520a; --pale-voice: #ffe2bd }
 
+/* The page mustn't shift sideways if it grows long enough for a scroll bar. */
+html { overflow-y: scroll }
 html, body { background: #f6ecd8 }
 
 .game {

@@ -14,6 +14,22 @@
 .panel footer { display: flex; gap: 0.75rem 1.25rem; align-items: center; justify-content: space-between }
 .panel footer button { flex: none }
 .panel mark { padding: 0.1em 0.4em; border-radius: 0.4em; background: var(--sponge); font-weight: 700 }
+
+.listening { gap: 0.4rem; justify-content: start }
+
+#brief {
+  display: flex;
+  gap: 0.4rem 1rem;
+  align-items: center;
+  justify-content: space-between;
+  /* If there's room, a helping starts with the sponge's words and the advice in view too. */
+  scroll-margin-bottom: 10.5rem;
+}
+
+#brief p { font-size: 0.95rem; line-height: 1.3 }
+
+/* There's room for the longest advice, since a page that shrank could scroll the buttons away. */
+.prompts { min-height: 2lh }
 .bonus { color: #1f6f78; font-size: 0.9rem; font-weight: 700 }
 .advice { color: var(--faint-ink) }
 
@@ -43,7 +59,7 @@
 }
 
 .controls { display: flex; flex: none; gap: 0.75rem; align-items: center }
-.controls button:not(.soak) { min-width: 6rem; height: 3rem; background: #f1e6cd }
+.controls button:not(.soak) { flex: none; width: 6.5rem; height: 3rem; padding-inline: 0; background: #f1e6cd }
 .soak kbd { border-color: currentcolor; color: inherit; font-size: 0.8rem }
 
 .soak {
@@ -56,7 +72,6 @@
   color: var(--ink);
   font-size: 1.2rem;
   font-weight: 700;
-  scroll-margin-bottom: 0.6rem;
   touch-action: none;
   user-select: none;
   -webkit-touch-callout: none;
@@ -67,13 +82,20 @@
 @media (max-width: 640px) {
   .panel { padding: 0.8rem }
   .panel footer { flex-direction: column; align-items: stretch }
-  .panel footer .soak { flex: 1; min-width: 0 }
-
-  /* The button comes first, so that it stays under the thumb as the words wrap. */
-  .panel.listening, .panel.listening footer { flex-direction: column-reverse }
+  .panel.listening { gap: 0.25rem; padding-top: 0.4rem }
+  #brief { flex-direction: column; align-items: stretch; scroll-margin-bottom: 0.6rem }
+  #brief p, .prompts { font-size: 0.9rem; line-height: 1.1875rem }
+  .prompts { min-height: 3lh }
+  .soak { flex: 1; min-width: 0; padding-inline: 0 }
 }
 
-/* On a phone that's turned sideways, the button has to come straight after the picture. */
-@media (max-height: 480px) and (orientation: landscape) {
-  .panel.listening { flex-direction: column-reverse }
+@media (max-height: 480px) {
+  #brief { scroll-margin-bottom: 0.6rem }
+  #brief p .wide-only { display: none }
+}
+
+/* A small phone that's turned sideways has no room for the brief above the buttons. */
+@media (max-width: 640px) and (max-height: 480px) and (orientation: landscape) {
+  #brief { flex-direction: row; align-items: center }
+  #brief > * { flex: 1 }
 }

@@ -1,4 +1,16 @@
-.stage { position: relative; container-type: inline-size; border-bottom: 3px solid var(--ink); user-select: none }
+/* The picture is only as large as leaves --below of the window's height for the topic and the buttons. */
+.stage {
+  --shape: 2.4;
+  --below: 10rem;
+  position: relative;
+  container-type: inline-size;
+  overflow-x: clip;
+  width: min(100%, var(--shape) * (100svh - var(--below)));
+  margin-inline: auto;
+  border-bottom: 3px solid var(--ink);
+  user-select: none;
+}
+
 .stage > svg { display: block; width: 100%; max-width: none; height: auto }
 .inked { stroke: var(--ink); stroke-width: 3; stroke-linecap: round; stroke-linejoin: round }
 
@@ -22,11 +34,12 @@
 
 /* A phone shows only the part of the kitchen that's near the sponge, so the words stay legible. */
 @media (max-width: 640px) {
+  .stage { --shape: 1.28; --below: 9rem }
   .stage > svg { width: 187.5%; margin-left: -31% }
 }
 
-/* A phone that's turned sideways shows the whole kitchen, small enough to leave room for the button. */
+/* A phone that's turned sideways shows the whole kitchen. */
 @media (max-height: 480px) and (orientation: landscape) {
-  .stage { width: min(100%, 240dvh - 17rem); margin-inline: auto }
+  .stage { --shape: 2.4; --below: 7rem }
   .stage > svg { width: 100%; margin-left: 0 }
 }
