@@ -1,0 +1,105 @@
+// Which tab's day is kept, when a menu's talk runs out.
+import json
+import test_tabs { BrowserTab, css, wait }
+import ./day { Day, Diary }
+import ./helpers { said_by }
+import ./player { absorbed, follow_the_stars, load_diary, open_game, saved_diary }
+
+with test_tabs
+
+const ran_out = "The talk ran out before the sponge had a sentence."
+
+fn meal_and_points(tab: BrowserTab) -> List<Text> {
+  tab.texts(css("[aria-current=step] span, .scoreboard p b"))
+}
+
+fn resume_until_wrung(tab: BrowserTab) {
+  tab.click("Resume")
+  while tab.count(css(".verdict")) == 0 { wait(2s) }
+  wait(2s)
+}
+
+test "talk that runs out in an idle tab leaves the day that was played in another" {
+  set_time_limit(3m)
+  (played, idle) = (open_game("/?menu=42"), open_game("/?menu=42"))
+  idle.click("Pause")
+  for meal in ["lunch", "tea", "dinner", "midnight snack"] {
+    follow_the_stars(played)
+    played.click("On to {meal}")
+  }
+
+  played.click("Pause")
+  expect played.texts(css(".scoreboard b")) == ["50", "140", "320", "510", "1,020"]
+  resume_until_wrung(idle)
+  expect idle.is_visible(ran_out)
+  played.reload()
+  expect meal_and_points(played) == ["Midnight snack", "1,020"]
+
+  idle.click("On to lunch")
+  idle.reload()
+  expect meal_and_points(idle) == ["Lunch", "0"]
+}
+
+test "with one tab, talk that ran out shows its verdict again after a reload" {
+  tab = open_game("/?menu=42")
+  tab.click("Pause")
+  resume_until_wrung(tab)
+  tab.reload()
+  expect tab.is_visible(ran_out) and meal_and_points(tab) == ["Breakfast", "0"]
+}
+
+// Opens menu 42's breakfast, paused, with a sentence in the sponge and one word of talk to come.
+fn open_near_the_end() -> BrowserTab {
+  tab = open_game()
+  load_diary(tab, Diary {
+    seed: 42,
+    menu: 42,
+    meal: :breakfast,
+    wrung: [],
+    soaked: said_by(:mum, "the goose sneezed"),
+    heard: Day.of_menu(42).round.air.bubbles.size - 1,
+  })
+
+  tab
+}
+
+const other_day = Diary { seed: 7, meal: :breakfast, wrung: [], soaked: [] }
+
+test "an idle tab still pins its sentence, and leaves even a day that it slept through the saving of" {
+  tab = open_near_the_end()
+  tab.store(:local, "day", json.encode(other_day), is_heard: each(true, false))
+  resume_until_wrung(tab)
+  expect tab.texts(css(".balloon, .note blockquote"))
+    == ["The goose sneezed.", "The goose sneezed."]
+  expect saved_diary(tab) == other_day
+}
+
+test "soaking the talk's last word is playing, so it saves over another tab's day" {
+  tab = open_near_the_end()
+  tab.store(:local, "day", json.encode(other_day))
+  player.soak_anything(tab)
+  tab.reload()
+  expect tab.count(css(".verdict")) == 1 and absorbed(tab).size == 4
+}
+
+test "an idle tab leaves a day that another has begun again, though it's just like its own" {
+  (played, idle) = (open_game("/?menu=20270301"), open_game())
+  idle.click("Pause")
+  played.click("Today's menu")
+  played.click("Pause")
+  resume_until_wrung(idle)
+  played.reload()
+  expect played.is_visible("10 remarks to come")
+}
+
+test "a save that failed doesn't let an idle tab replace another's day" {
+  tab = open_near_the_end()
+  tab.store(:local, "day", json.encode(other_day))
+  tab.set_storage_full(true)
+  tab.click("Today's menu")
+  tab.click("Start menu 20270301")
+  tab.click("Pause")
+  tab.set_storage_full(false)
+  resume_until_wrung(tab)
+  expect tab.is_visible(ran_out) and saved_diary(tab) == other_day
+}
