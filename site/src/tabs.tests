@@ -103,3 +103,66 @@ test "a save that failed doesn't let an idle tab replace another's day" {
   resume_until_wrung(tab)
   expect tab.is_visible(ran_out) and saved_diary(tab) == other_day
 }
+
+type Act = play | leave_running | start_over | reload
+type Which = Int where 0 <= it <= 1
+
+// The meal, the sponge's words and whether they've been wrung.
+fn day_shown(tab: BrowserTab) -> (Text, List<Text>, Bool) {
+  (meal_and_points(tab)[0], absorbed(tab), tab.count(css(".verdict")) > 0)
+}
+
+fn day_saved(tab: BrowserTab) -> (Text, List<Text>, Bool) {
+  day = Day.resumed(saved_diary(tab)) else panic("it's a day")
+  words = day.saying()?.words else day.round.sponge.words
+  (day.meal.title, words.map(word => word.text), day.saying() is not none)
+}
+
+fn pause(tab: BrowserTab) {
+  if tab.is_visible("Pause") { tab.click("Pause") }
+}
+
+// The model keeps the day that a reload should get, and which tabs have saved or opened that day.
+test "a reload gets the day that was last played, whatever idle tabs do" (acts: [(Which, Act); 6]) {
+  set_time_limit(4m)
+  tabs = [open_game("/?menu=20270301"), open_game()]
+  tabs[0].click("Frantic")
+  for tab in tabs { pause(tab) }
+  var kept = day_shown(tabs[0]), has_seen_it = [true, true]
+  for (which, act) in acts {
+    tab = tabs[which]
+    is_listening = tab.count(css(".verdict")) == 0
+    var should_save = true
+    match act {
+      :play if is_listening => {
+        count = absorbed(tab).size
+        tab.key_down("space")
+        while absorbed(tab).size == count { wait(200ms) }
+        tab.key_up("space")
+        wait(if tab.count(css(".verdict")) > 0 { 2s } else { 0s })
+      }
+      :play => tab.click(css(".onward .primary"))
+      :start_over => {
+        tab.click("Today's menu")
+        if tab.is_visible("Give up on today?") { tab.click("Start menu 20270301") }
+      }
+      :leave_running => {
+        if is_listening { resume_until_wrung(tab) }
+        should_save = is_listening and has_seen_it[which]
+      }
+      :reload => {
+        tab.reload()
+        expect day_shown(tab) == kept
+        has_seen_it[which] = true
+        should_save = false
+      }
+    }
+
+    pause(tab)
+    if should_save {
+      (kept, has_seen_it) = (day_shown(tab), [which == 0, which == 1])
+    }
+
+    expect day_saved(tab) == kept
+  }
+}
