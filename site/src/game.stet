@@ -14,8 +14,14 @@ import ./sounds
 // Several keys and fingers can hold the button at once, and it's down until they've all let go.
 pub type Grip = keyboard(Text) | pointer(Int) | assisted
 
-// Every tab writes here, but only reads it as it opens, so no tab disturbs another's day.
+// Every tab writes here, but only takes its day from it as it opens, so no tab disturbs another's.
 live diary = storage.slot<Diary?>("day", none)
+
+// Two tabs can save the very same day, as when a menu is begun again, so the saves are counted too.
+live saves = storage.slot("day-saves", u32(0), shows_notice: false)
+
+// What was stored when this tab last saved or opened its day.
+var last_seen = stored_now()
 
 pub var today = saved_day() else new_day()
 pub var is_wringing = false
@@ -39,8 +45,23 @@ fn new_day() -> Day { Day(u32(Random.below(1 << 32))) }
 
 fn saved_day() -> Day? { Day.resumed(try @diary.value) }
 
+// This goes past the slots, since a tab that was asleep hasn't heard what others saved.
+fn stored_now() -> (Text?, Text?) {
+  (Storage.get(:local, "day"), Storage.get(:local, "day-saves"))
+}
+
+fn has_another_tab_saved() -> Bool {
+  stored = stored_now()
+  stored.0 is not none and stored != @last_seen
+}
+
 // This is called whenever a word is soaked, or a helping begins or is wrung.
-fn save_day() { @diary.set(@today.diary()) }
+fn save_day() {
+  @diary.set(@today.diary())
+  if @diary.has_failed { return }
+  @saves.change(it => it = it +% 1)
+  @last_seen = stored_now()
+}
 
 task save_first_day {
   if saved_day() is none { save_day() }
@@ -111,10 +132,13 @@ fn allowed(distance: Size) -> Size {
 }
 
 fn advance(distance: Size) {
-  room_before = @sponge.room()
+  words_before = @sponge.words.size
   @today.advance(distance, @is_holding, choices.spell)
-  if @sponge.room() < room_before { sounds.gulp(@sponge.words.size) }
-  if @sponge.room() < room_before or @wrung is not none { save_day() }
+  if @sponge.words.size > words_before { sounds.gulp(@sponge.words.size) }
+  has_soaked = (@wrung?.words.size else @sponge.words.size) > words_before
+
+  // Talk runs out by itself, even in a tab that nobody is playing.
+  if has_soaked or (@wrung is not none and not has_another_tab_saved()) { save_day() }
   if @wrung is some(said) { wring(said) }
 }
 

@@ -1,5 +1,6 @@
 // Which tab's day is kept, when a menu's talk runs out.
 import json
+import random
 import test_tabs { BrowserTab, css, wait }
 import ./day { Day, Diary }
 import ./helpers { said_by }
@@ -105,7 +106,6 @@ test "a save that failed doesn't let an idle tab replace another's day" {
 }
 
 type Act = play | leave_running | start_over | reload
-type Which = Int where 0 <= it <= 1
 
 // The meal, the sponge's words and whether they've been wrung.
 fn day_shown(tab: BrowserTab) -> (Text, List<Text>, Bool) {
@@ -123,13 +123,17 @@ fn pause(tab: BrowserTab) {
 }
 
 // The model keeps the day that a reload should get, and which tabs have saved or opened that day.
-test "a reload gets the day that was last played, whatever idle tabs do" (acts: [(Which, Act); 6]) {
-  set_time_limit(4m)
+test "a reload gets the day that was last played, whatever idle tabs do" {
+  set_time_limit(3m)
+
+  // Each run takes seconds, so there are a few long ones.
+  var rng = random.new(each(1..=4))
   tabs = [open_game("/?menu=20270301"), open_game()]
   tabs[0].click("Frantic")
   for tab in tabs { pause(tab) }
   var kept = day_shown(tabs[0]), has_seen_it = [true, true]
-  for (which, act) in acts {
+  for _ in 0..20 {
+    (which, act) = (rng.below(2), Act.all[rng.below(Act.all.size)])
     tab = tabs[which]
     is_listening = tab.count(css(".verdict")) == 0
     var should_save = true
