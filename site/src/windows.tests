@@ -2,6 +2,7 @@
 import json
 import test_tabs { BoundingBox, BrowserTab, css, open_blank_tab, wait }
 import ./day { Day, Diary, Meal }
+import ./family { Speaker, Word }
 import ./helpers { said_by }
 import ./menu { Number }
 import ./player { absorbed }
@@ -183,4 +184,40 @@ test "in any window, a helping starts with the talk, the topic and the soak butt
     wait(200ms)
     expect (window, out_of_view(tab, window)) == (window, [])
   }
+}
+
+// The five people take turns.
+fn said_by_all(text: Str) -> List<Word> {
+  var words = said_by(:gran, text)
+  for i, edit word in words { word.speaker = Speaker.all[i % 5] }
+  words
+}
+
+fn verdict_on(meal: Meal, text: Str) -> Diary {
+  Diary { ..start_of(meal), wrung: start_of(meal).wrung + [said_by_all(text)] }
+}
+
+// A label is white, so it can only be read where it's on a bar, with no other label over it.
+fn has_readable_labels(tab: BrowserTab, window: Extent) -> Bool {
+  labels = tab.bounding_boxes(css(".brace span"))
+  bars = tab.bounding_boxes(css(".brace"))
+  labels.all(label => {
+    last_letter = BoundingBox { ..label, x: label.x + label.width - 1.0, width: 1.0 }
+    bars.any(bar => is_within(last_letter, bar))
+      and label.x + label.width <= F64(window.width)
+      and labels.count(other => other.overlaps(label)) == 1
+  })
+}
+
+const three_deep = "geese know who knows who knows the sponge sneezed again again again again again"
+
+test "on a phone, a clause that begins on a line's last word shows its points" {
+  (width, meal, text, labels) = each(
+    (390, Meal.lunch, "the goose tickled Mum who sneezed again", "which one +30"),
+    (320, Meal.midnight, three_deep, "hearsay +30, hearsay +60, hearsay +90"),
+  )
+  window = Extent { width, height: 664 }
+  tab = open_in(window, verdict_on(meal, text))
+  expect tab.texts(css(".brace span")).join(", ") == labels
+  expect has_readable_labels(tab, window) and not tab.overflows_horizontally(css("html"))
 }
