@@ -221,3 +221,24 @@ test "on a phone, a clause that begins on a line's last word shows its points" {
   expect tab.texts(css(".brace span")).join(", ") == labels
   expect has_readable_labels(tab, window) and not tab.overflows_horizontally(css("html"))
 }
+
+// This nests as deeply as a sentence of so many words can, with short words to begin its clauses.
+fn deepest(size: Int) -> Text {
+  "{if size % 2 == 0 { "geese " } else { "" }}know {"who knows ".repeat((size - 3) / 2)}who sneezed"
+}
+
+test "in any window, every clause's name and points can be read" {
+  set_time_limit(3m)
+  text = each(
+    deepest(14),
+    "the goose that bit a cat that bit a wig that bit Dad wept",
+    "I wept if I wept if I wept if I wept if I wept",
+  )
+  windows = any_window().filter(window => window.height == 550)
+  tab = open_in(windows[0], verdict_on(:midnight, text))
+  for window in windows {
+    tab.resize(window.width, window.height)
+    expect (window, has_readable_labels(tab, window)) == (window, true)
+    expect not tab.overflows_horizontally(css("html, .verdict"))
+  }
+}
