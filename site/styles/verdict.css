@@ -52,7 +52,8 @@
 
 .brace.opens { margin-left: 3px; border-radius: 0.5rem 0 0 0.5rem }
 .brace.closes { margin-right: 3px; border-radius: 0 0.5rem 0.5rem 0 }
-.brace span { position: absolute; z-index: 1; padding-left: 0.45rem; white-space: nowrap }
+/* A label widens its word if it has to, since the rest of its bar may be on the next line. */
+.brace span { display: block; width: max-content; padding-inline: 0.45rem }
 
 .sum { display: flex; flex-wrap: wrap; gap: 0.2rem 0.55rem; align-items: baseline; font-size: 1.25rem }
 /* A sum that's too long for one line breaks before the ×. */
