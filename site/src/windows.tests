@@ -242,3 +242,22 @@ test "in any window, every clause's name and points can be read" {
     expect not tab.overflows_horizontally(css("html, .verdict"))
   }
 }
+
+fn has_a_whole_scoreboard(tab: BrowserTab, window: Extent) -> Bool {
+  board = tab.bounding_box(css(".scoreboard"))
+  parts = tab.bounding_boxes(css(".scoreboard li, .scoreboard p, .scoreboard button"))
+  board.x + board.width <= F64(window.width)
+    and not tab.overflows_horizontally(css(".scoreboard, .scoreboard :is(ol, li, p, button)"))
+    and parts.all(
+      part => is_within(part, board) and parts.count(other => other.overlaps(part)) == 1
+    )
+}
+
+test "on a narrow phone, New day shows whole after a four-figure midnight snack" {
+  var wrung = Meal.all.map(meal => said_by(:mum, "Gran wept {"again ".repeat(meal.capacity - 2)}"))
+  wrung[4] = said_by_all(three_deep)
+  window = Extent { width: 320, height: 550 }
+  tab = open_in(window, Diary { seed: 1, meal: :midnight, wrung, soaked: [] })
+  expect tab.texts(css(".scoreboard b")) == ["1,600", "1,920"]
+  expect has_a_whole_scoreboard(tab, window)
+}
