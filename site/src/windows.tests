@@ -261,3 +261,26 @@ test "on a narrow phone, New day shows whole after a four-figure midnight snack"
   expect tab.texts(css(".scoreboard b")) == ["1,600", "1,920"]
   expect has_a_whole_scoreboard(tab, window)
 }
+
+// Each meal so far has been made by everyone, without hints, and nests as deeply as it can.
+fn richest_day(meal: Meal) -> Diary {
+  var diary = Diary { ..start_of(meal), wrung: [] }
+  for i, eaten in Meal.all[..Int(meal) + 1] {
+    diary.wrung.push(said_by_all(deepest(eaten.capacity)))
+    diary.unaided[i] = true
+  }
+
+  diary
+}
+
+test "in any window, the whole scoreboard shows, whatever the points" {
+  set_time_limit(3m)
+  (meal, total) = each((Meal.breakfast, "950"), (Meal.dinner, "7,700"), (Meal.midnight, "11,800"))
+  windows = any_window().filter(window => window.height == 550)
+  tab = open_in(windows[0], richest_day(meal))
+  expect tab.texts(css(".scoreboard p b")) == [total]
+  for window in windows {
+    tab.resize(window.width, window.height)
+    expect (window, has_a_whole_scoreboard(tab, window)) == (window, true)
+  }
+}
