@@ -284,3 +284,14 @@ test "in any window, the whole scoreboard shows, whatever the points" {
     expect (window, has_a_whole_scoreboard(tab, window)) == (window, true)
   }
 }
+
+test "a new day starts in view, though its scoreboard is shorter than the last one's" {
+  set_time_limit(2m)
+  (width, height) = each((320, 550), (700, 490), (960, 340))
+  window = Extent { width, height }
+  tab = open_in(window, Diary { ..richest_day(:midnight), retry: :soaking, seconds_left: 2 })
+  tab.click("New day")
+  tab.click("Start a new day")
+  wait(200ms)
+  expect out_of_view(tab, window) == []
+}

@@ -35,5 +35,6 @@
   /* It's no taller on two lines than on one, so the count of remarks can't move what's below. */
   .menu-bar { padding-left: 0.6rem; line-height: 1; white-space: normal }
   :is(.scoreboard, .menu-bar) button { padding-inline: 0.5rem; font-size: inherit }
+  .scoreboard { flex-wrap: wrap; row-gap: 0.2rem; justify-content: end }
   .scoreboard li:not([aria-current="step"]) { display: none }
 }
