@@ -232,3 +232,45 @@ test "the longest day comes back whole, and its scoreboard fits a phone" {
   tab.resize(360, 640)
   expect not tab.overflows_horizontally(css(".scoreboard, .scoreboard ol"))
 }
+
+// A breakfast whose seconds are being soaked, or were outdone, with "sneezed" where the damage
+// goes.
+fn saved_with_a_word_in(place: Str) -> Text {
+  (sound, marked) = ("Gran knows who wept loudly", "Gran knows who sneezed loudly")
+  counting = said_by(:gran, if place == "counting" { marked } else { sound })
+  json.encode(Diary {
+    seed: 42,
+    menu: 42,
+    meal: :breakfast,
+    wrung: [counting],
+    soaked: said_by(:gran, if place == "sponge" { "Gran sneezed" } else { "" }),
+    seconds_left: 2,
+    retry: if place == "outdone" { :outdone(said_by(:gran, marked)) } else { :soaking },
+  })
+}
+
+test "a saved day with a word that isn't the game's gives a new day, and loses nothing else" {
+  set_time_limit(2m)
+  saved = saved_with_a_word_in(each("sponge", "counting", "outdone"))
+  tab = open_game()
+  tab.store(:local, "fridge", `{"notes": [{"text": "A.", "points": 5, "speakers": []}]}`)
+  tab.store(:local, "best-day", "640")
+  tab.click("Chatty")
+  tab.store(:local, "day", saved)
+  tab.reload()
+  expect tab.is_visible("Menu 42")
+
+  tab.store(:local, "day", saved.replace("sneezed", each("xyzzy plugh", "xyzzy", "")))
+  tab.reload()
+  expect is_a_fresh_day(tab) and tab.is_visible("An ordinary day")
+  expect player.saved_diary(tab).seconds_left == 3
+  expect tab.texts(css(".note blockquote, .segmented [aria-pressed=true]")) == ["Chatty", "A."]
+  expect tab.is_visible("Best day: 640")
+}
+
+test "a saved sponge of the game's own words comes back, paused" {
+  tab = open_game()
+  soaked = said_by(:zoe, "Gran knows")
+  player.load_diary(tab, Diary { seed: 1, meal: :breakfast, wrung: [], soaked })
+  expect absorbed(tab) == ["Gran", "knows"] and tab.is_visible("Resume")
+}
