@@ -1,3 +1,4 @@
+import ./dictionary
 import ./family
 import ./helpers { said_by }
 import ./hints
@@ -350,4 +351,54 @@ test "in a day that was saved before there was a bonus, only a helping still to 
   diary = json.try_decode<Diary>(text) else panic("it reads back")
   day = Day.resumed(diary) else panic("it's a day")
   expect day.points() == 50 and day.round.can_earn_bonus(0) == (soaked == "[]")
+}
+
+fn opens(saved: Str) -> Bool {
+  diary = json.try_decode<Diary>(saved) else return false
+  Day.resumed(diary) is not none
+}
+
+test "a day that was played opens, but not once any one of its words is damaged" (
+  seed: u32,
+  moves: [Move; 6],
+  which: u8,
+  junk: Text,
+) {
+  var day = Day(seed)
+  for move in moves {
+    match move {
+      :seconds => day.serve_seconds()
+      :next_meal => day.serve_next_meal()
+      :soak_anything => fill(edit day)
+      else => day.advance(400, true)
+    }
+  }
+
+  day.advance(400, true)
+  saved = json.encode(day.diary())
+  expect opens(saved)
+
+  field = `"text":`
+  pieces = saved.split_text(field).list().map(piece => Text(piece))
+  at = 1 + Int(which) % (pieces.size - 1)
+  (quoted, some(rest)) = pieces[at].cut(',') else panic("a speaker follows")
+  word = json.try_decode<Text>(quoted) else panic("it's a string")
+  other_case = if word == word.lower_ascii() { word.upper_ascii() } else { word.lower_ascii() }
+
+  // None of the game's words has a q at its end.
+  for damaged in ["", " {word}", "{word} {word}", "{word}.", other_case, "{junk}q"] {
+    changed = pieces[..at] + ["{json.encode(damaged)},{rest}"] + pieces[at + 1..]
+    expect not opens(changed.join(field))
+  }
+}
+
+test "a saved sponge may hold any word in the dictionary" (kind: dictionary.Kind) {
+  for word in dictionary.words_of(kind) {
+    expect opens(json.encode(Diary {
+      seed: 1,
+      meal: :breakfast,
+      wrung: [],
+      soaked: said_by(:pip, word),
+    }))
+  }
 }
