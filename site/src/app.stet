@@ -2,6 +2,7 @@ import widgets/dialog
 import widgets/shortcuts { Command }
 import widgets/toasts
 import widgets/tooltips
+import ./day { Day }
 import ./day_view { DayReview, MenuBar, Scoreboard }
 import ./fridge { Fridge }
 import ./fridge_view { FridgeDoor }
@@ -17,6 +18,9 @@ import ./verdict_view { Verdict }
 claim never uses Fridge.pin except [keepsakes.offer]
 claim never uses Fridge.unpin except [keepsakes.take_down]
 claim never uses Fridge.put_back except [keepsakes.take_down]
+
+// No saved day is played until its words have been checked.
+claim never uses Day.resumed except [Day.opened]
 
 type Shortcut = pause | let_pass | help
 

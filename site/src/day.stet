@@ -1,6 +1,7 @@
 // A game is a day of meals, with a larger sponge at each.
 import json { Json }
 import random
+import ./dictionary
 import ./family { Word }
 import ./menu { Number }
 import ./remarks
@@ -378,6 +379,29 @@ pub fn Day.resumed(diary: Diary) -> Day? {
   round =
     round_for(meal, seed, number, seconds_left, soaked, heard: heard, begun_in: diary.begun_in)
   Day { menu: number, meal, round, sayings, helping, seconds_left, seed }
+}
+
+// Resumes a saved day, unless it has a word that isn't one of the game's.
+pub fn Day.opened(diary: Diary) -> Day? {
+  claim if Day.resumed(diary) returns resumed {
+    result == (if resumed is some(day) and day.has_only_real_words() { resumed } else { none })
+  }
+
+  if diary.retry is some(:outdone(words)) and not are_real(words) { return none }
+  if not are_real(diary.soaked) or not diary.wrung.all(words => are_real(words)) { return none }
+  Day.resumed(diary)
+}
+
+fn are_real(words: [Word]) -> Bool {
+  claim result == (every word in words { dictionary.has(word.text) })
+
+  words.all(word => dictionary.has(word.text))
+}
+
+spec fn Day.has_only_real_words(self) -> Bool {
+  are_real(@round.sponge.words)
+    and (every said in @sayings { are_real(said.words) })
+    and (if @saying() is some(said) { are_real(said.words) })
 }
 
 // A reload never adds, loses or reorders a word, changes what a saying earned, or gives a second

@@ -36,7 +36,7 @@ test "the talk never runs out or piles up, and everyone has a turn" {
 
 fn reloaded(day: Day) -> Day {
   diary = json.try_decode<Diary>(json.encode(day.diary())) else panic("it reads back")
-  Day.resumed(diary) else panic("it's a day")
+  Day.opened(diary) else panic("it's a day")
 }
 
 fn talk_of(day: Day) -> List<Word> { day.round.air.bubbles.map(bubble => bubble.word) }
@@ -355,7 +355,7 @@ test "in a day that was saved before there was a bonus, only a helping still to 
 
 fn opens(saved: Str) -> Bool {
   diary = json.try_decode<Diary>(saved) else return false
-  Day.resumed(diary) is not none
+  Day.opened(diary) is not none
 }
 
 test "a day that was played opens, but not once any one of its words is damaged" (

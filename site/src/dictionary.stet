@@ -213,3 +213,24 @@ pub fn words_of(kind: Kind) -> read Words {
     :asking_why => why_words
   }
 }
+
+const kinds: List<Kind> = [
+  :name, :noun, :plural_noun, :mass_noun, :singular_pronoun, :plural_pronoun, :first_person_pronoun,
+  :leading_pronoun, :object_pronoun, :pointing_pronoun, :determiner, :plural_determiner,
+  :mass_determiner, :adjective, :intensifier, :early_adverb, :late_adverb, :preposition,
+  :relative_pronoun, :that, :pairing, :coordinator, :subordinator, :opener, :asking_who,
+  :asking_why,
+] + Form.all.flat_map(form => verb_kinds(form))
+
+fn verb_kinds(form: Form) -> List<Kind> {
+  [
+    :intransitive(form), :transitive(form), :reporting(form), :knowing(form), :seeming(form),
+    :being(form), :auxiliary(form),
+  ]
+}
+
+pub fn has(word: Text) -> Bool {
+  claim result == (any kind: Kind { words_of(kind).has(word) })
+
+  kinds.any(kind => words_of(kind).has(word))
+}

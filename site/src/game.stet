@@ -43,7 +43,7 @@ pub live passing = @today.round.air.passing()
 
 fn new_day() -> Day { Day(u32(Random.below(1 << 32))) }
 
-fn saved_day() -> Day? { Day.resumed(try @diary.value) }
+fn saved_day() -> Day? { Day.opened(try @diary.value) }
 
 // This goes past the slots, since a tab that was asleep hasn't heard what others saved.
 fn stored_now() -> (Text?, Text?) {
