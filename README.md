@@ -20,6 +20,18 @@ readers.
 
 It's written in Stet, whose pages are experimental. It has only been tried in Chromium.
 
+## Windows and fingers
+
+"Any window" means one of at least 320 × 550 CSS pixels, or at least 640 × 340.
+
+- In any window, a helping starts with the talk, its speakers' names, the topic and the whole soak
+  button in view. In a small one, the sponge's words and the advice may be below it.
+- The soak button and the one beside it stay put until the helping is wrung, unless you scroll or resize.
+- In any window, the whole scoreboard shows, and so do each clause's name and points. A phone's
+  scoreboard has only the meal that's being played, and the day's total.
+- A touch that begins on the sponge or the soak button soaks until it's lifted or interrupted, however
+  it slides, and doesn't scroll the page. Elsewhere, fingers scroll.
+
 ## Set menus
 
 An ordinary day's talk never ends. A set menu is a day with a number from 1 to 99999999, which fixes
@@ -53,7 +65,6 @@ same order, whatever their pace, soaking, seconds or reloads. Both kinds share t
   scoreboard, the review and the best day use that one. The verdict shows the latest, and says if an
   earlier one still counts.
 - Every helping that's a sentence is offered to the fridge, once.
-- Each helping starts with the talk and the soak button in view.
 
 ## The bonus for no hints
 
@@ -81,9 +92,14 @@ same order, whatever their pace, soaking, seconds or reloads. Both kinds share t
   fridge, the best day and the settings stay.
 - Each open tab plays its own day. A reload gets the one in which a word was last soaked, or a helping
   last begun or wrung, in any tab.
+- But talk that runs out never replaces a day that another tab has saved since this one last saved or
+  opened its own. The tab still shows its verdict and offers a sentence to the fridge, and saves as
+  usual once you play on there. Soaking the talk's last word is playing, and "Resume" isn't.
 - A day that was saved before there were menus comes back as an ordinary day, with three seconds.
-- A saved day that can't be read gives a new day. The game still plays if nothing can be saved, and
-  says so once. A reload then gets the last day that could be.
+- A saved day that can't be read gives a new day, and so does one with any word that isn't in the
+  dictionary. So a release that drops a word loses the saved days that have it.
+- The game still plays if nothing can be saved, and says so once. A reload then gets the last day that
+  could be.
 - Only the words and whether they had hints are saved, and the topics and points are worked out again.
   So a release that changes the topics or the scoring changes them for a saved day too.
 
@@ -111,14 +127,27 @@ The help has a tour, and grammar.stet has all of it. These are its edges:
 When the grammar grows, every sentence that was accepted still is, for at least as many points. Pinned
 notes keep the points that they had.
 
+## Known limits
+
+- If the settings can't be saved, a reload forgets that hints were on, and may bring a lost bonus back.
+- In a tab that still runs a release from before the bonus, hints may go unnoticed, and changing any
+  setting may lose the bonus. On an older release, talk that runs out may still replace another tab's day.
+- Two tabs that opened the same saved day count its seconds apart, so they can give more than three.
+- An ordinary day's remarks repeat if it's reloaded twice with no word soaked in between.
+- If a click on a button such as "Hints" is called off by letting go outside the page, the next Space
+  presses that button, which can lose the bonus.
+- Going word by word, a slow press takes the next word too.
+- On a phone, a long verdict can scroll the speech bubble out of view. On a short one, a notice can
+  cover the soak and pause buttons until it's dismissed.
+- With forced colors, the clauses' bars and the fridge's dots can't be seen.
+
 ## The rules, and how they're checked
 
 The proofs are about the values that the page keeps and draws from. They don't cover what's drawn, or
 show that a call ends without a panic.
 
 The rules about a day hold for one tab's copy of it. A reload gets whichever day was saved last, in any
-tab, and that may have fewer points or other words. Even a tab that nobody is playing saves its day when
-a menu's talk runs out. Two tabs that opened the same saved day count its seconds apart.
+tab, and that may have fewer points or other words.
 
 **Each helping returns exactly the words it absorbed, in order** (day.stet, round.stet, air.stet,
 saying.stet).
@@ -151,8 +180,7 @@ saying.stet).
   they keep the topic.
 - Proved: A helping takes the place of the one that counts just when it earns more. Earlier meals'
   sayings stay as they are.
-- Only tested: That an ordinary day's seconds have new remarks, when a day counts as unfinished, and
-  that a helping starts in view on a phone. In some short windows it doesn't (see REVIEWS.md).
+- Only tested: That an ordinary day's seconds have new remarks, and when a day counts as unfinished.
 
 **A sentence earns the bonus just when hints were off from its first word** (day.stet, round.stet,
 saying.stet, choices.stet).
@@ -166,9 +194,6 @@ A spell is an unbroken stretch of time with hints off. Each has a random number,
 - Only tested: Noticing the hints, so that turning them on in any tab ends the spell, and turning them
   off begins a new one. Once in four billion times, the new one gets the helping's number again.
 
-If the settings can't be saved, a reload forgets that hints were on. In a tab that still runs a release
-from before the bonus, hints may go unnoticed, and changing any setting may lose the bonus.
-
 **A reload never changes the words or the points** (day.stet, game.stet).
 
 - Proved: Any day can be written as JSON and resumed. It then has the same menu, meal, topics, seconds
@@ -176,9 +201,21 @@ from before the bonus, hints may go unnoticed, and changing any setting may lose
   words in the sponge keep the spell that they began in.
 - Proved: A resumed menu goes on from the word after the last one soaked. With an empty sponge, the
   meal's talk starts again.
+- Proved: A day that can be resumed is opened just when all its words are in the dictionary: those in
+  the sponge, in the helpings that count, and in seconds that were outdone.
+- Only tested: That the family says no other words, so that every day that the game saved is opened.
 - Only tested: That the page saves after each word, and as a helping begins or is wrung, and resumes
-  that day as it opens. The pause, the new remarks, several tabs, older, damaged or refused saves, and
-  "New day".
+  that day as it opens. The pause, the new remarks, older, damaged or refused saves, and "New day".
+
+**A tab that you aren't playing never replaces a day that you've since played in another** (game.stet).
+
+- Only tested: tabs.tests compares two tabs with a model. A browser has no lock on its storage, so a
+  save that's made within a few milliseconds of the talk running out could be missed.
+
+**A helping starts in view, and the soak button stays put** (listening_view.stet, and the styles).
+
+- Only tested: windows.tests measures these in 75 windows, and the scoreboard and the clauses at 16
+  widths, with the usual size of type. touch.tests uses Chromium's emulated touch.
 
 **Whatever fits the grammar is accepted, and nothing else is** (checker.stet, saying.stet).
 
