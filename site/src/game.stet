@@ -114,6 +114,8 @@ fn return_to_play() {
 pub fn show_talk_and_button() {
   Window.scroll("html", 0, 0)
   Window.scroll_into_view("brief")
+
+  // The brief asks for room below it too, which it can't have at the cost of the talk.
   Window.scroll_into_view("stage")
 }
 
