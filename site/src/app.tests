@@ -1,5 +1,5 @@
 import test_tabs { BrowserTab, css, role, wait }
-import ./player { absorbed, next_word, open_game, splice }
+import ./player { absorbed, next_word, open_game, passing, soak_anything, splice }
 
 with test_tabs
 
@@ -105,7 +105,7 @@ test "on a machine that stalls, every word still has its moment over the sponge"
   var seen = List<Text>()
   while seen.size < 7 {
     wait(1s)
-    if player.passing(tab) is some(word) and seen.last() != word { seen.push(word) }
+    if passing(tab) is some(word) and seen.last() != word { seen.push(word) }
   }
 
   expect seen.join(" ") == "why does the moon smell like custard"
@@ -129,7 +129,7 @@ test "whatever has a tooltip can be tabbed to" {
       tab.click("Word by word")
       tab.click("How to play")
       tab.click("Back to the sink")
-      player.soak_anything(tab)
+      soak_anything(tab)
     },
   )
   expect tab.count(css(".note [data-tip]")) > 0

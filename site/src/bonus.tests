@@ -1,15 +1,14 @@
 // Earning and losing the bonus for no hints on the page.
 import test_tabs { BrowserTab, css, open_tab, role, wait }
-import ./day { Day, Diary }
-import ./family { Speaker, Word }
-import ./helpers { said_by }
-import ./player { fill_with, load_diary, open_game, saved_diary, splice }
+import ./day { Diary }
+import ./family { Word }
+import ./helpers { said_by, said_in_turn }
+import ./player { open_game, scores, splice, tap_next_word }
+import ./staging { fill_with, load_diary, run_out, saved_diary }
 
 with test_tabs
 
 fn sum(tab: BrowserTab) -> Text { tab.texts(css(".sum span:not(.term), .term > *")).join(" ") }
-
-fn scores(tab: BrowserTab) -> List<Text> { tab.texts(css(".scoreboard b")) }
 
 fn offers_bonus(tab: BrowserTab) -> Bool { tab.is_visible("No hints: a sentence earns +50.") }
 
@@ -23,13 +22,8 @@ fn open_breakfast(seed: u32 = 83987) -> BrowserTab {
 }
 
 // `fill_with` changes the words in the sponge, but not how the hints stood at the first of them.
-fn soak_a_word(tab: BrowserTab) {
-  _ = player.next_word(tab)
-  tab.press("space")
-}
-
 fn say(tab: BrowserTab, text: Str) {
-  soak_a_word(tab)
+  tap_next_word(tab)
   fill_with(tab, text)
 }
 
@@ -64,7 +58,7 @@ test "hints may be on until the first word is soaked, and no later" {
   tab = open_breakfast()
   wait(10s)
   for _ in 0..2 { switch_hints(tab) }
-  if not is_in_time { soak_a_word(tab) }
+  if not is_in_time { tap_next_word(tab) }
   switch_hints(tab)
   say(tab, "you and I eloped again")
   expect sum(tab) == if is_in_time { with_bonus } else { without_bonus }
@@ -74,7 +68,7 @@ test "a moment of hints while paused loses the bonus, for that helping alone" {
   set_time_limit(2m)
   tab = open_breakfast()
   switch_hints(tab)
-  for _ in 0..2 { soak_a_word(tab) }
+  for _ in 0..2 { tap_next_word(tab) }
   expect offers_bonus(tab)
   tab.click("Pause")
   for _ in 0..2 { switch_hints(tab) }
@@ -97,27 +91,18 @@ test "a muddle without hints is marked, earns nothing and isn't pinned" {
   expect tab.count(css(".note, .term")) == 0
 }
 
-// Lets the last word of a menu's talk go by, with these words in place of those in the sponge.
-fn run_out(tab: BrowserTab, soaked: [Word]) {
-  diary = Diary { ..saved_diary(tab), soaked, heard: 0 }
-  talk = Day.resumed(diary)?.round.air.bubbles else panic("it's a day")
-  load_diary(tab, Diary { ..diary, heard: talk.size - 1 })
-  tab.click("Resume")
-  wait(6s)
-}
-
 test "a menu's short sentence earns the bonus, in the review and the copied result too" {
   set_time_limit(2m)
   tab = open_game()
   switch_hints(tab)
   load_diary(tab, Diary { seed: 42, menu: 42, meal: :lunch, wrung: [[]], soaked: [] })
-  soak_a_word(tab)
-  run_out(tab, said_by(:mum, "the goose sneezed"))
+  tap_next_word(tab)
+  run_out(tab, saved_diary(tab), said_by(:mum, "the goose sneezed"))
   expect sum(tab) == "( 30 words + 50 no hints ) × 1 speaker = 80 points"
   for meal in ["tea", "dinner", "midnight snack"] {
     tab.click("On to {meal}")
-    soak_a_word(tab)
-    run_out(tab, said_by(:mum, "the the"))
+    tap_next_word(tab)
+    run_out(tab, saved_diary(tab), said_by(:mum, "the the"))
   }
 
   tab.click("Review the day")
@@ -141,11 +126,11 @@ test "seconds without hints outdo the same sentence with them, and take its plac
 
 test "a helping that's outdone keeps its own bonus, and lends none to the one that counts" {
   tab = open_game("/?menu=42")
-  run_out(tab, said_by(:mum, "geese who knit sneezed"))
+  run_out(tab, saved_diary(tab), said_by(:mum, "geese who knit sneezed"))
   tab.click("Seconds, please")
   switch_hints(tab)
-  soak_a_word(tab)
-  run_out(tab, said_by(:mum, "geese sneezed"))
+  tap_next_word(tab)
+  run_out(tab, saved_diary(tab), said_by(:mum, "geese sneezed"))
   for _ in 0..2 {
     expect sum(tab) == "( 20 words + 50 no hints ) × 1 speaker = 70 points"
     expect tab.is_visible("Your earlier helping still counts, for 70 points.")
@@ -182,7 +167,7 @@ test "only hints lose the bonus, in any tab, and nothing brings it back" {
   interruption = each(Interruption.all)
   var tab = open_game("/?menu=42")
   switch_hints(tab)
-  soak_a_word(tab)
+  tap_next_word(tab)
   tab.press("p")
   match interruption {
     :reload => tab.reload()
@@ -208,8 +193,8 @@ test "only hints lose the bonus, in any tab, and nothing brings it back" {
   expect offers_bonus(tab) == is_kept
   tab.click("Frantic")
   tab.click("Resume")
-  soak_a_word(tab)
-  run_out(tab, said_by(:mum, "geese sneezed"))
+  tap_next_word(tab)
+  run_out(tab, saved_diary(tab), said_by(:mum, "geese sneezed"))
   expect scores(tab) == if is_kept { ["70", "70"] } else { ["20", "20"] }
 }
 
@@ -219,7 +204,7 @@ test "losing the bonus in one tab doesn't save its day over another's" {
   splice(first, "why")
   second = open_tab("/?menu=42")
   second.click("Start menu 42")
-  soak_a_word(second)
+  tap_next_word(second)
   before = saved_diary(second)
   expect offers_bonus(first) and offers_bonus(second)
   for _ in 0..2 { switch_hints(first) }
@@ -251,9 +236,7 @@ test "a player who had hints off before there was a bonus earns it without touch
 
 test "on a phone, the longest sum fits, and only breaks before the ×" {
   set_time_limit(2m)
-  var words =
-    said_by(:gran, "geese know who knows who knows the sponge sneezed {"again ".repeat(5)}")
-  for i, edit word in words { word.speaker = Speaker.all[i % 5] }
+  words = said_in_turn("geese know who knows who knows the sponge sneezed {"again ".repeat(5)}")
   wrung: List<List<Word>> = [[], [], [], [], words]
   unaided = [false, false, false, false, true]
   tab = open_game()

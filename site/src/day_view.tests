@@ -1,5 +1,5 @@
 import test_tabs { css, wait }
-import ./player { open_game, soak_anything, splice }
+import ./player { absorbed, open_game, scores, soak_anything, splice }
 
 with test_tabs
 
@@ -19,11 +19,11 @@ test "a whole day is added up, reviewed and remembered" {
     tab.click("On to {meal}")
     splice(tab, bad_start)
     soak_anything(tab)
-    sayings.push(player.absorbed(tab).join(" ") + "…")
+    sayings.push(absorbed(tab).join(" ") + "…")
     expect tab.texts(css(".balloon")).first() == sayings.last()
   }
 
-  expect tab.texts(css(".scoreboard b")) == ["360", "280", "0", "0", "0", "640"]
+  expect scores(tab) == ["360", "280", "0", "0", "0", "640"]
   expect tab.texts(css("[aria-current=step] span")) == ["Midnight snack"]
   tab.click("Review the day")
   expect tab.texts(css(".review li b")) == ["360", "280", "0", "0", "0"]
@@ -34,7 +34,7 @@ test "a whole day is added up, reviewed and remembered" {
   tab.press("escape")
   tab.click("Review the day")
   tab.click("Start a new day")
-  expect tab.texts(css(".scoreboard b")) == ["0"] and tab.count(css(".blank")) == 5
+  expect scores(tab) == ["0"] and tab.count(css(".blank")) == 5
   expect tab.is_focused("Hold to soak")
   soak_anything(tab)
   tab.reload()

@@ -1,11 +1,9 @@
 import json
 import test_tabs { BrowserTab, css, wait }
 import ./fridge { Fridge }
-import ./player { open_game, splice }
+import ./player { follow_the_stars, open_game, pinned, splice }
 
 with test_tabs
-
-fn pinned(tab: BrowserTab) -> List<Text> { tab.texts(css(".note blockquote")) }
 
 test "sentences are pinned with the best first, and are still there after a reload" {
   set_time_limit(2m)
@@ -46,8 +44,8 @@ test "two tabs that play at once share the fridge" {
   set_time_limit(2m)
   tabs = [open_game(), open_game()]
   splice(tabs[0], "why does the moon")
-  player.follow_the_stars(tabs[1])
-  player.follow_the_stars(tabs[0])
+  follow_the_stars(tabs[1])
+  follow_the_stars(tabs[0])
   expect pinned(tabs[0]).size == 2 and pinned(tabs[0]) == pinned(tabs[1])
 }
 

@@ -3,7 +3,11 @@ import test_tabs { BrowserTab, css, wait }
 import ./day { Meal }
 import ./family { Speaker }
 import ./helpers { said_by }
-import ./player { absorbed, open_game, passing, soak_anything, splice }
+import ./player {
+  absorbed, follow_the_stars, is_asking, next_word, open_game, passing, scores, soak_anything,
+  splice,
+}
+import ./staging { load_diary, saved_diary }
 
 with test_tabs
 
@@ -102,7 +106,7 @@ test "a saved day that can't be read gives a new day, which is kept" {
     ),
   )
   tab.reload()
-  expect tab.texts(css(".scoreboard b")) == ["0"] and tab.count(css(".blank")) == 5
+  expect scores(tab) == ["0"] and tab.count(css(".blank")) == 5
   talk = tab.texts(css(".bubble"))
   tab.reload()
   expect tab.texts(css(".bubble")) == talk
@@ -113,7 +117,7 @@ test "the game plays on if nothing can be saved" {
   tab.store(:local, "day", none)
   tab.set_storage_full(true)
   tab.reload()
-  player.follow_the_stars(tab)
+  follow_the_stars(tab)
   expect tab.count(css(".term")) > 0
   tab.click("On to lunch")
   soak_anything(tab)
@@ -125,8 +129,6 @@ fn is_a_fresh_day(tab: BrowserTab) -> Bool {
     and tab.count(css(".blank")) == 5
     and tab.is_visible("Pause")
 }
-
-fn is_asking(tab: BrowserTab) -> Bool { tab.is_visible("Give up on today?") }
 
 test "New day asks first, and leaves the fridge, the best day and the settings" {
   tab = open_game()
@@ -191,7 +193,7 @@ test "nothing is soaked or missed while New day asks, and Space soaks afterward"
   tab.click("New day")
   wait(10s)
   if each(true, false) { tab.press("escape") } else { tab.press_in("Keep playing", "enter") }
-  expect not is_asking(tab) and player.next_word(tab) == "does" and absorbed(tab) == ["why"]
+  expect not is_asking(tab) and next_word(tab) == "does" and absorbed(tab) == ["why"]
   tab.key_up("space")
   tab.press("space")
   expect absorbed(tab) == ["why", "does"]
@@ -228,7 +230,7 @@ test "the longest day comes back whole, and its scoreboard fits a phone" {
   }))
 
   tab.reload()
-  expect tab.texts(css(".scoreboard b")) == ["0", "800", "900", "1,000", "1,150", "3,850"]
+  expect scores(tab) == ["0", "800", "900", "1,000", "1,150", "3,850"]
   tab.resize(360, 640)
   expect not tab.overflows_horizontally(css(".scoreboard, .scoreboard ol"))
 }
@@ -263,7 +265,7 @@ test "a saved day with a word that isn't the game's gives a new day, and loses n
   tab.store(:local, "day", saved.replace("sneezed", each("xyzzy plugh", "xyzzy", "")))
   tab.reload()
   expect is_a_fresh_day(tab) and tab.is_visible("An ordinary day")
-  expect player.saved_diary(tab).seconds_left == 3
+  expect saved_diary(tab).seconds_left == 3
   expect tab.texts(css(".note blockquote, .segmented [aria-pressed=true]")) == ["Chatty", "A."]
   expect tab.is_visible("Best day: 640")
 }
@@ -271,6 +273,6 @@ test "a saved day with a word that isn't the game's gives a new day, and loses n
 test "a saved sponge of the game's own words comes back, paused" {
   tab = open_game()
   soaked = said_by(:zoe, "Gran knows")
-  player.load_diary(tab, Diary { seed: 1, meal: :breakfast, wrung: [], soaked })
+  load_diary(tab, Diary { seed: 1, meal: :breakfast, wrung: [], soaked })
   expect absorbed(tab) == ["Gran", "knows"] and tab.is_visible("Resume")
 }

@@ -1,6 +1,6 @@
 import test_tabs { css, wait }
 import ./helpers { said_by }
-import ./player { open_game, passing }
+import ./player { absorbed, open_game, passing }
 import ./saying { Saying }
 
 test "each example is accepted, and is nested just as its title says" {
@@ -28,7 +28,7 @@ test "Space soaks nothing while the help is open" with test_tabs {
   tab.press("?")
   tab.press("space")
   tab.click("Back to the sink")
-  expect passing(tab) == "why" and player.absorbed(tab).is_empty()
+  expect passing(tab) == "why" and absorbed(tab).is_empty()
 }
 
 test "Space soaks again after the help is closed" with test_tabs {
@@ -37,7 +37,7 @@ test "Space soaks again after the help is closed" with test_tabs {
   tab.click("How to play")
   tab.click("Back to the sink")
   tab.press("space")
-  expect player.absorbed(tab) == ["why"]
+  expect absorbed(tab) == ["why"]
 }
 
 test "the help shows a pair, a question for the object, and one inside a sentence" with test_tabs {

@@ -4,11 +4,10 @@ import test_tabs { BrowserTab, css, wait }
 import ./day { Diary, Meal }
 import ./helpers { said_by }
 import ./menu { Number }
-import ./player { absorbed, fill_with, open_game, soak_anything, splice }
+import ./player { absorbed, open_game, pinned, scores, soak_anything, splice }
+import ./staging { fill_with, load_diary }
 
 with test_tabs
-
-fn scores(tab: BrowserTab) -> List<Text> { tab.texts(css(".scoreboard b")) }
 
 // What the verdict shows of its points, an earlier helping, and the seconds that are left.
 fn standing(tab: BrowserTab) -> List<Text> {
@@ -20,7 +19,7 @@ test "the best helping counts, the verdict shows the latest, and a day has three
   tab = open_game()
 
   // With this seed, the words that `fill_with` waits for come soon.
-  player.load_diary(tab, Diary { seed: 22025, meal: :breakfast, wrung: [], soaked: [] })
+  load_diary(tab, Diary { seed: 22025, meal: :breakfast, wrung: [], soaked: [] })
   splice(tab, "the the")
   soak_anything(tab)
   expect tab.count(css(".marked")) == 1 and standing(tab) == ["3 left today"]
@@ -42,8 +41,7 @@ test "the best helping counts, the verdict shows the latest, and a day has three
       == ["Your earlier helping still counts, for 80 points.", "50", "1 left today"]
     expect tab.texts(css(".balloon")) == ["You and I eloped again."] and scores(tab) == ["80", "80"]
     expect tab.is_enabled("Seconds, please") and tab.is_visible("Best day: 80")
-    expect tab.texts(css(".note blockquote"))
-      == ["Gran knows who sneezed loudly.", "You and I eloped again."]
+    expect pinned(tab) == ["Gran knows who sneezed loudly.", "You and I eloped again."]
     tab.reload()
   }
 
@@ -126,7 +124,7 @@ test "on a phone, each helping starts with the talk and the soak button in view"
   ] {
     number: Number = 99_999_999
     diary = Diary { seed: number, menu: number, meal, wrung: wrung[..Int(meal) + 1], soaked: [] }
-    player.load_diary(tab, diary)
+    load_diary(tab, diary)
     expect not tab.overflows_horizontally(css("html, .menu-bar, .onward"))
     tab.scroll_by(css("html"), 0, 2000)
     for button in buttons.split('|') { tab.click(button) }

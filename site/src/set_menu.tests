@@ -4,14 +4,16 @@ import test_tabs { BrowserTab, css, open_blank_tab, wait }
 import time
 import ./day { Day, Diary, Meal }
 import ./family { Speaker, Word }
-import ./helpers { said_by }
-import ./player { absorbed, load_diary, open_game, soak_anything, splice }
+import ./helpers { said_by, said_in_turn }
+import ./player {
+  absorbed, is_asking, is_wrung, next_word, open_game, passing, pinned, ran_out, scores,
+  soak_anything, splice,
+}
+import ./staging { run_out, saved_diary, start_of }
 
 with test_tabs
 
 fn menu_shown(tab: BrowserTab) -> Text? { tab.texts(css(".menu-bar strong")).first() }
-
-fn pinned(tab: BrowserTab) -> List<Text> { tab.texts(css(".note blockquote")) }
 
 fn late_on_the_eighth() -> Int {
   time.parse("2027-01-08T23:30:00Z")?.ms() else panic("it's a time")
@@ -49,36 +51,21 @@ test "Today's menu asks first if the day is under way" {
   expect menu_shown(tab) == "Menu 20270301" and absorbed(tab).is_empty()
 }
 
-// Puts these words in the sponge, and lets the last word of menu 42's talk go by.
-fn run_out_with(tab: BrowserTab, meal: Meal, text: Str) {
-  diary = Diary { seed: 42, menu: 42, meal, wrung: List.filled(Int(meal), []), soaked: [] }
-  run_out(tab, diary, said_by(:mum, text))
-}
-
-fn run_out(tab: BrowserTab, diary: Diary, soaked: [Word]) {
-  talk = Day.resumed(diary)?.round.air.bubbles else panic("it's a day")
-  load_diary(tab, Diary { ..diary, soaked, heard: talk.size - 1 })
-  tab.click("Resume")
-  wait(6s)
-}
-
 test "when the talk runs out, a short sentence is scored and pinned" {
   (text, written, points) = each(
     ("the goose sneezed", "The goose sneezed.", "30"),
     ("Gran knows who sneezed", "Gran knows who sneezed.", "70"),
   )
   tab = open_game()
-  run_out_with(tab, :lunch, text)
+  run_out(tab, start_of(:lunch), said_by(:mum, text))
   for _ in 0..2 {
     expect absorbed(tab).join(" ") == text and tab.count(css(".marked, .blank")) == 0
-    expect tab.texts(css(".scoreboard b")) == ["0", points, points] and pinned(tab) == [written]
+    expect scores(tab) == ["0", points, points] and pinned(tab) == [written]
     expect tab.texts(css(".term:last-child b")) == [points]
       and tab.is_visible("Pinned to the fridge")
     tab.reload()
   }
 }
-
-const ran_out = "The talk ran out before the sponge had a sentence."
 
 test "when the talk runs out, a muddle is marked at a word or at the first empty place" {
   (meal, text, place, reason) = each(
@@ -98,12 +85,12 @@ test "when the talk runs out, a muddle is marked at a word or at the first empty
     ),
   )
   tab = open_game()
-  run_out_with(tab, meal, text)
+  run_out(tab, start_of(meal), said_by(:mum, text))
   for _ in 0..2 {
     expect absorbed(tab).join(" ") == text and tab.texts(css(".reason")) == [reason]
     expect tab.count(css(".marked")) == 1 and tab.count(css(".marked:nth-child({place})")) == 1
     expect tab.count(css(".marked .blank")) == if reason == ran_out { 1 } else { 0 }
-    expect tab.texts(css(".scoreboard b")).last() == "0" and pinned(tab).is_empty()
+    expect scores(tab).last() == "0" and pinned(tab).is_empty()
     tab.reload()
   }
 }
@@ -111,7 +98,7 @@ test "when the talk runs out, a muddle is marked at a word or at the first empty
 // Gives each word that reaches the sponge, with its speaker, and each count that's shown.
 fn let_the_rest_pass(tab: BrowserTab) -> (List<Text>, List<Text>) {
   var reached = List<Text>(), counts = List<Text>(), last: Text? = none
-  while tab.count(css(".verdict")) == 0 {
+  while not is_wrung(tab) {
     count = tab.texts(css(".to-come"))[0]
     if counts.last() != count { counts.push(count) }
     word = passing_with_speaker(tab)
@@ -125,7 +112,7 @@ fn let_the_rest_pass(tab: BrowserTab) -> (List<Text>, List<Text>) {
 }
 
 fn passing_with_speaker(tab: BrowserTab) -> Text? {
-  word = try player.passing(tab)
+  word = try passing(tab)
   speaker = try Speaker.all.first_where(who => tab.count(css(".by-{who.name} .passing")) == 1)
   "{speaker.title}: {word}"
 }
@@ -144,7 +131,7 @@ test "two browsers hear the same ten remarks, whatever their pace, soaking and r
   expect counts == List.filled_by(11, i => "{(10 - i).with_noun("remark", "remarks")} to come")
   wait(2s)
   expect tab.count(css(".marked:first-child .blank")) == 1 and tab.is_visible(ran_out)
-  expect tab.texts(css(".scoreboard b")) == ["0", "0"] and pinned(tab).is_empty()
+  expect scores(tab) == ["0", "0"] and pinned(tab).is_empty()
   tab.click("On to lunch")
   expect tab.count(css(".blank")) == 7 and tab.is_visible("15 remarks to come")
 
@@ -153,7 +140,7 @@ test "two browsers hear the same ten remarks, whatever their pace, soaking and r
   other.click("Word by word")
   var soaked = List<Text>()
   for _ in 0..2 {
-    _ = player.next_word(other)
+    _ = next_word(other)
     soaked.push(passing_with_speaker(other) else panic("a word is waiting"))
     other.press("space")
   }
@@ -176,18 +163,16 @@ test "a menu's talk starts again at seconds, and on a reload with an empty spong
   expect tab.texts(css(".bubble")) == opening and tab.is_visible("10 remarks to come")
 }
 
-fn is_asking(tab: BrowserTab) -> Bool { tab.is_visible("Give up on today?") }
-
 test "a link asks first, acts once, and resumes its menu if that's the saved day" {
   tab = open_game()
   splice(tab, "why")
-  ordinary = player.saved_diary(tab)
+  ordinary = saved_diary(tab)
   tab.visit("/?menu=42")
   expect is_asking(tab)
   tab.click("Keep playing")
   for _ in 0..2 {
     expect not is_asking(tab) and absorbed(tab) == ["why"] and menu_shown(tab) is none
-    expect player.saved_diary(tab) == ordinary
+    expect saved_diary(tab) == ordinary
     tab.reload()
   }
 
@@ -211,19 +196,12 @@ test "a link with a bad number is reported once, and changes nothing" {
   report = "That link has no such menu. Menus are numbered from 1 to 99999999."
   tab = open_game()
   splice(tab, "why")
-  before = player.saved_diary(tab)
+  before = saved_diary(tab)
   tab.visit("/?menu={each("0", "100000000", "soup", "")}")
   expect tab.is_visible(report) and not is_asking(tab)
-  expect absorbed(tab) == ["why"] and player.saved_diary(tab) == before
+  expect absorbed(tab) == ["why"] and saved_diary(tab) == before
   tab.reload()
   expect not tab.is_visible(report)
-}
-
-// The first words are each from a different person, and the rest from the last of those people.
-fn said_by_several(people: Size, text: Str) -> List<Word> {
-  var words = said_by(:gran, text)
-  for i, edit word in words { word.speaker = Speaker.all[min(i, people - 1)] }
-  words
 }
 
 test "a menu's result can be copied without its sayings, and the menu played again" {
@@ -231,16 +209,17 @@ test "a menu's result can be copied without its sayings, and the menu played aga
   tab = open_game("/?menu=42")
   opening = tab.texts(css(".bubble"))
   wrung = [
-    said_by_several(1, "Gran knows who sneezed loudly"),
-    said_by_several(1, "the soggy"),
-    said_by_several(4, "the soggy ferret sneezed loudly again"),
-    said_by_several(5, "Gran knows who sneezed loudly"),
+    said_by(:gran, "Gran knows who sneezed loudly"),
+    said_by(:gran, "the soggy"),
+    said_in_turn("the soggy ferret sneezed") + said_by(:zoe, "loudly again"),
+    said_in_turn("Gran knows who sneezed loudly"),
   ]
   diary = Diary { seed: 42, menu: 42, meal: :midnight, wrung, soaked: [], seconds_left: 1 }
   run_out(
     tab,
     diary,
-    said_by_several(5, "geese who knit know Gran knows who sneezed loudly again today"),
+    said_in_turn("geese who knit know Gran")
+      + said_by(:pip, "knows who sneezed loudly again today"),
   )
   tab.click("Review the day")
   tab.click("Copy result")

@@ -4,11 +4,13 @@ import random
 import test_tabs { BrowserTab, css, wait }
 import ./day { Day, Diary }
 import ./helpers { said_by }
-import ./player { absorbed, follow_the_stars, load_diary, open_game, saved_diary }
+import ./player {
+  absorbed, follow_the_stars, hold_for_a_word, is_asking, is_wrung, open_game, ran_out, scores,
+  soak_anything,
+}
+import ./staging { load_diary, near_the_end, saved_diary, start_of }
 
 with test_tabs
-
-const ran_out = "The talk ran out before the sponge had a sentence."
 
 fn meal_and_points(tab: BrowserTab) -> List<Text> {
   tab.texts(css("[aria-current=step] span, .scoreboard p b"))
@@ -16,7 +18,7 @@ fn meal_and_points(tab: BrowserTab) -> List<Text> {
 
 fn resume_until_wrung(tab: BrowserTab) {
   tab.click("Resume")
-  while tab.count(css(".verdict")) == 0 { wait(2s) }
+  while not is_wrung(tab) { wait(2s) }
   wait(2s)
 }
 
@@ -30,7 +32,7 @@ test "talk that runs out in an idle tab leaves the day that was played in anothe
   }
 
   played.click("Pause")
-  expect played.texts(css(".scoreboard b")) == ["50", "140", "320", "510", "1,020"]
+  expect scores(played) == ["50", "140", "320", "510", "1,020"]
   resume_until_wrung(idle)
   expect idle.is_visible(ran_out)
   played.reload()
@@ -52,15 +54,7 @@ test "with one tab, talk that ran out shows its verdict again after a reload" {
 // Opens menu 42's breakfast, paused, with a sentence in the sponge and one word of talk to come.
 fn open_near_the_end() -> BrowserTab {
   tab = open_game()
-  load_diary(tab, Diary {
-    seed: 42,
-    menu: 42,
-    meal: :breakfast,
-    wrung: [],
-    soaked: said_by(:mum, "the goose sneezed"),
-    heard: Day.of_menu(42).round.air.bubbles.size - 1,
-  })
-
+  load_diary(tab, near_the_end(start_of(:breakfast), said_by(:mum, "the goose sneezed")))
   tab
 }
 
@@ -78,7 +72,7 @@ test "an idle tab still pins its sentence, and leaves even a day that it slept t
 test "soaking the talk's last word is playing, so it saves over another tab's day" {
   tab = open_near_the_end()
   tab.store(:local, "day", json.encode(other_day))
-  player.soak_anything(tab)
+  soak_anything(tab)
   tab.reload()
   expect tab.count(css(".verdict")) == 1 and absorbed(tab).size == 4
 }
@@ -109,7 +103,7 @@ type Act = play | leave_running | start_over | reload
 
 // The meal, the sponge's words and whether they've been wrung.
 fn day_shown(tab: BrowserTab) -> (Text, List<Text>, Bool) {
-  (meal_and_points(tab)[0], absorbed(tab), tab.count(css(".verdict")) > 0)
+  (meal_and_points(tab)[0], absorbed(tab), is_wrung(tab))
 }
 
 fn day_saved(tab: BrowserTab) -> (Text, List<Text>, Bool) {
@@ -135,20 +129,17 @@ test "a reload gets the day that was last played, whatever idle tabs do" {
   for _ in 0..20 {
     (which, act) = (rng.below(2), Act.all[rng.below(Act.all.size)])
     tab = tabs[which]
-    is_listening = tab.count(css(".verdict")) == 0
+    is_listening = not is_wrung(tab)
     var should_save = true
     match act {
       :play if is_listening => {
-        count = absorbed(tab).size
-        tab.key_down("space")
-        while absorbed(tab).size == count { wait(200ms) }
-        tab.key_up("space")
-        wait(if tab.count(css(".verdict")) > 0 { 2s } else { 0s })
+        hold_for_a_word(tab)
+        wait(if is_wrung(tab) { 2s } else { 0s })
       }
       :play => tab.click(css(".onward .primary"))
       :start_over => {
         tab.click("Today's menu")
-        if tab.is_visible("Give up on today?") { tab.click("Start menu 20270301") }
+        if is_asking(tab) { tab.click("Start menu 20270301") }
       }
       :leave_running => {
         if is_listening { resume_until_wrung(tab) }

@@ -1,5 +1,5 @@
 import test_tabs { BrowserTab, css, open_tab, wait }
-import ./player { absorbed, open_game, passing, splice }
+import ./player { absorbed, open_game, passing, soak_anything, splice }
 
 with test_tabs
 
@@ -62,7 +62,7 @@ test "a meal plays through with the sound on" {
   set_time_limit(2m)
   tab = open_game()
   tab.click("Sound")
-  player.soak_anything(tab)
+  soak_anything(tab)
   expect tab.texts(css(".balloon")) == ["Why does the moon smell?"]
   expect not tab.is_disabled("On to lunch")
 }
@@ -73,7 +73,7 @@ test "letting a word pass at one meal lets none pass at the next" {
   wait(3s)
   tab.click("Let it pass")
   wait(1s)
-  player.soak_anything(tab)
+  soak_anything(tab)
   tab.click("On to lunch")
   wait(5s)
   expect passing(tab) == tab.texts(css(".bubble"))[0]

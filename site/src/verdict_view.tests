@@ -4,14 +4,14 @@
 //   Mum: frankly my lasagne hears that you sneezed
 //   Gran: I forgot that the vicar ducked politely
 import test_tabs { css, wait }
-import ./player { absorbed, open_game, splice }
+import ./player { absorbed, follow_the_stars, is_wrung, open_game, soak_anything, splice }
 
 with test_tabs
 
 test "a full sponge wrings out its words, and shows how they scored" {
   tab = open_game()
   splice(tab, "custard hears the vicar")
-  expect tab.count(css(".verdict")) == 0
+  expect not is_wrung(tab)
   splice(tab, "ducked")
   wait(2s)
   expect tab.texts(css(".balloon")) == ["Custard hears the vicar ducked."]
@@ -82,10 +82,10 @@ test "Enter moves on, once the wringing is over" {
 
 test "a clause inside a clause gets a second bar, which is worth more" {
   tab = open_game()
-  player.soak_anything(tab)
+  soak_anything(tab)
   tab.click("On to lunch")
   splice(tab, "frogs juggled while it hopes that")
-  player.follow_the_stars(tab)
+  follow_the_stars(tab)
   expect tab.texts(css(".brace")) == ["why/when +30", "", "", "", "hearsay +60", "", ""]
   expect tab.texts(css(".term b"))[..2] == ["70", "90"]
 }
@@ -94,7 +94,7 @@ test "the page takes a question inside a sentence, and shows it as hearsay" {
   set_time_limit(2m)
   tab = open_game()
   splice(tab, "custard hears who")
-  player.follow_the_stars(tab)
+  follow_the_stars(tab)
   expect tab.texts(css(".brace"))[0] == "hearsay +30" and tab.count(css(".marked")) == 0
   expect tab.texts(css(".balloon"))[0].ends_with(".")
 }

@@ -2,10 +2,10 @@
 import json
 import test_tabs { BoundingBox, BrowserTab, css, open_blank_tab, wait }
 import ./day { Day, Diary, Meal }
-import ./family { Speaker, Word }
-import ./helpers { said_by }
+import ./helpers { said_by, said_in_turn }
 import ./menu { Number }
-import ./player { absorbed }
+import ./player { absorbed, hold_for_a_word, is_wrung, scores }
+import ./staging { load_diary, start_of }
 
 with test_tabs
 
@@ -21,11 +21,6 @@ fn any_window() -> List<Extent> {
   }
 
   windows
-}
-
-// Menu 42, as this meal begins.
-fn start_of(meal: Meal) -> Diary {
-  Diary { seed: 42, menu: 42, meal, wrung: List.filled(Int(meal), []), soaked: [] }
 }
 
 // This is as if from another tab, since a click on the settings might scroll the page.
@@ -69,7 +64,7 @@ test "a mouse that rests on the soak button can click every starred word of a di
   tab = open_in(Extent { width: 1366, height: 650 }, start_of(:dinner))
   before = buttons(tab)
   tab.hover("Hold to soak")
-  while tab.count(css(".verdict")) == 0 {
+  while not is_wrung(tab) {
     if tab.count(css(".passing + .star")) > 0 {
       expect buttons(tab) == before
       tab.pointer_down()
@@ -83,22 +78,17 @@ test "a mouse that rests on the soak button can click every starred word of a di
   expect tab.texts(css(".term:last-child b")) == ["510"]
 }
 
-// Holds Space until the sponge has one more word, and says whether it's still listening.
-fn soak_a_word(tab: BrowserTab) -> Bool {
-  count = absorbed(tab).size
-  tab.key_down("space")
-  while absorbed(tab).size == count { wait(500ms) }
-  tab.key_up("space")
-  tab.count(css(".verdict")) == 0
-}
-
 test "on a laptop, the buttons stay put and in view through a midnight snack" {
   set_time_limit(3m)
   window = Extent { width: 1280, height: each(600, 720) }
   tab = open_in(window, start_of(:midnight), has_hints: each(true, false))
   before = buttons(tab)
   expect before.all(box => window.shows(box))
-  while soak_a_word(tab) { expect buttons(tab) == before }
+  while not is_wrung(tab) {
+    expect buttons(tab) == before
+    hold_for_a_word(tab)
+  }
+
   expect absorbed(tab).size == 14
 }
 
@@ -126,7 +116,7 @@ test "in any window, nothing that happens in a helping moves the buttons or shor
     ("the {"magnificent ".repeat(6)} the the the the the the", talk.size - 1, "frantic", true),
   ] {
     choose(tab, pace, has_hints)
-    player.load_diary(tab, Diary { ..start, soaked: said_by(:mum, text), heard })
+    load_diary(tab, Diary { ..start, soaked: said_by(:mum, text), heard })
     if pace != "chatty" { tab.press("p") }
     for i, window in windows {
       (places, length) = measure(tab, window)
@@ -167,7 +157,7 @@ test "in a short window or on a phone, each of menu 42's helpings starts in view
     (Meal.dinner, "On to midnight snack"),
     (Meal.midnight, "Seconds, please"),
   ] {
-    player.load_diary(tab, Diary { ..start_of(meal), wrung: List.filled(Int(meal) + 1, []) })
+    load_diary(tab, Diary { ..start_of(meal), wrung: List.filled(Int(meal) + 1, []) })
     tab.click(button)
     wait(200ms)
     expect out_of_view(tab, window) == []
@@ -186,15 +176,8 @@ test "in any window, a helping starts with the talk, the topic and the soak butt
   }
 }
 
-// The five people take turns.
-fn said_by_all(text: Str) -> List<Word> {
-  var words = said_by(:gran, text)
-  for i, edit word in words { word.speaker = Speaker.all[i % 5] }
-  words
-}
-
 fn verdict_on(meal: Meal, text: Str) -> Diary {
-  Diary { ..start_of(meal), wrung: start_of(meal).wrung + [said_by_all(text)] }
+  Diary { ..start_of(meal), wrung: start_of(meal).wrung + [said_in_turn(text)] }
 }
 
 // A label is white, so it can only be read where it's on a bar, with no other label over it.
@@ -255,10 +238,10 @@ fn has_a_whole_scoreboard(tab: BrowserTab, window: Extent) -> Bool {
 
 test "on a narrow phone, New day shows whole after a four-figure midnight snack" {
   var wrung = Meal.all.map(meal => said_by(:mum, "Gran wept {"again ".repeat(meal.capacity - 2)}"))
-  wrung[4] = said_by_all(three_deep)
+  wrung[4] = said_in_turn(three_deep)
   window = Extent { width: 320, height: 550 }
   tab = open_in(window, Diary { seed: 1, meal: :midnight, wrung, soaked: [] })
-  expect tab.texts(css(".scoreboard b")) == ["1,600", "1,920"]
+  expect scores(tab) == ["1,600", "1,920"]
   expect has_a_whole_scoreboard(tab, window)
 }
 
@@ -266,7 +249,7 @@ test "on a narrow phone, New day shows whole after a four-figure midnight snack"
 fn richest_day(meal: Meal) -> Diary {
   var diary = Diary { ..start_of(meal), wrung: [] }
   for i, eaten in Meal.all[..Int(meal) + 1] {
-    diary.wrung.push(said_by_all(deepest(eaten.capacity)))
+    diary.wrung.push(said_in_turn(deepest(eaten.capacity)))
     diary.unaided[i] = true
   }
 
