@@ -1,12 +1,60 @@
-// Plays the page as a person does, going only by what it shows.
-import test_tabs { BrowserTab, css, open_tab, wait }
+// Opens the page, and plays it as a person does, going only by what it shows.
+//
+// A test's random numbers are the same on every run, so an ordinary day always has the same talk,
+// and most page tests rely on it. Breakfast, whose topic is the vicar, begins:
+//   Pip: why does the moon smell like custard
+//   Dad: those slugs betrayed the lawnmower that sulks
+//   Mum: frankly my lasagne hears that you sneezed
+//   Gran: I forgot that the vicar ducked politely
+// Menu 42's breakfast, whose topic is the kettle, begins:
+//   Pip: why does the sock smell like glitter
+import json
+import test_tabs { BrowserTab, css, open_blank_tab, open_tab, wait }
+import ./day { Diary }
 
-// Sound would move a test to Chromium, which is far slower, so it starts off.
-pub fn open_game(address: Str = "/", browser: Str = "tab") -> BrowserTab {
-  tab = open_tab(address, browser: browser)
-  tab.store(:local, "choices", `{"has_sound": false}`)
+pub data Extent { width: Int, height: Int }
+
+// With a `window`, the test runs in Chromium, and this waits for the page to scroll into place.
+pub fn open_game(
+  address: Str = "/",
+  browser: Str = "tab",
+  window: Extent? = none,
+  has_touch: Bool = false,
+  diary: Diary? = none,
+  has_hints: Bool = true,
+) -> BrowserTab {
+  // A tab that starts blank draws other random numbers, so it wouldn't hear the talk above.
+  starts_blank = window is not none or has_touch or diary is not none or not has_hints
+  tab = if starts_blank {
+    open_blank_tab(browser: browser)
+  } else {
+    open_tab(address, browser: browser)
+  }
+
   tab.set_frame_rate(10)
+  choose(tab, "gentle", has_hints)
+  if diary is some(saved) { tab.store(:local, "day", json.encode(saved)) }
+  if has_touch { tab.add_touch_screen() }
+  if window is some(size) {
+    tab.resize(size.width, size.height)
+
+    // Animations would move what's being measured, but a finger has to cope with them.
+    tab.set_reduced_motion(not has_touch)
+  }
+
+  if starts_blank { tab.visit(address) }
+  if window is not none { wait(200ms) }
   tab
+}
+
+// This is as if from another tab, since a click on the settings might scroll the page. Sound is
+// off, since it would move the test to Chromium, which is far slower.
+pub fn choose(tab: BrowserTab, pace: Str, has_hints: Bool) {
+  tab.store(
+    :local,
+    "choices",
+    "\{\"has_sound\":false,\"pace\":\"{pace}\",\"has_hints\":{has_hints}}",
+  )
 }
 
 pub fn passing(tab: BrowserTab) -> Text? { tab.texts(css(".passing")).first() }

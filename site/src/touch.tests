@@ -1,21 +1,11 @@
 // Soaking with a finger. Points in the picture are in the drawing's units.
-import test_tabs { BrowserTab, css, open_blank_tab, wait }
-import ./player { absorbed }
+import test_tabs { BrowserTab, css, wait }
+import ./player { Extent, absorbed, open_game }
 
 with test_tabs
 
 const picture = ".stage > svg"
-
-fn open_on_a_phone() -> BrowserTab {
-  tab = open_blank_tab()
-  tab.add_touch_screen()
-  tab.resize(390, 664)
-  tab.store(:local, "choices", `{"has_sound": false}`)
-  tab.set_frame_rate(10)
-  tab.visit("/?menu=42")
-  wait(200ms)
-  tab
-}
+const phone = Extent { width: 390, height: 664 }
 
 fn top_of_page(tab: BrowserTab) -> F64 { tab.bounding_box(css("main")).y }
 
@@ -29,7 +19,7 @@ test "a finger that drifts on the sponge goes on soaking, and doesn't scroll the
 
   // On this phone, 35 units are 20 pixels.
   (x, y) = each((365.0, 383.0), (295.0, 383.0), (330.0, 348.0), (330.0, 418.0))
-  tab = open_on_a_phone()
+  tab = open_game("/?menu=42", window: phone, has_touch: true)
   top = top_of_page(tab)
   hold_the_sponge_for_two_words(tab)
   tab.finger_move(css(picture), x, y)
@@ -40,7 +30,7 @@ test "a finger that drifts on the sponge goes on soaking, and doesn't scroll the
 }
 
 test "a finger that is lifted from the sponge, or interrupted, stops soaking" {
-  tab = open_on_a_phone()
+  tab = open_game("/?menu=42", window: phone, has_touch: true)
   hold_the_sponge_for_two_words(tab)
   if each(true, false) { tab.finger_up() } else { tab.cancel_touch() }
   wait(4s)
@@ -48,7 +38,7 @@ test "a finger that is lifted from the sponge, or interrupted, stops soaking" {
 }
 
 test "a swipe that begins on the family scrolls the page" {
-  tab = open_on_a_phone()
+  tab = open_game("/?menu=42", window: phone, has_touch: true)
   top = top_of_page(tab)
   tab.finger_down(css(picture), 650, 440)
   tab.finger_move(css(picture), 650, 300)
@@ -71,7 +61,7 @@ fn soaks_until_lifted(tab: BrowserTab, target: Str, x: Int, y: Int, turn: Int, t
 // The face is redrawn under the finger as it lands, and a pore as its word is soaked.
 test "wherever a finger begins to soak, it goes on until it's lifted, however it slides" {
   set_time_limit(3m)
-  tab = open_on_a_phone()
+  tab = open_game("/?menu=42", window: phone, has_touch: true)
   var turn = 0
   for x in 261..=399 by 23 {
     for y in 340..=436 by 24 {

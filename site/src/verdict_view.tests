@@ -1,8 +1,3 @@
-// A page test always hears the same talk. Breakfast, whose topic is the vicar, begins:
-//   Pip: why does the moon smell like custard
-//   Dad: those slugs betrayed the lawnmower that sulks
-//   Mum: frankly my lasagne hears that you sneezed
-//   Gran: I forgot that the vicar ducked politely
 import test_tabs { css, wait }
 import ./player { absorbed, follow_the_stars, is_wrung, open_game, soak_anything, splice }
 

@@ -1,15 +1,12 @@
 // Where things are in the window. These all run in Chromium.
-import json
-import test_tabs { BoundingBox, BrowserTab, css, open_blank_tab, wait }
+import test_tabs { BoundingBox, BrowserTab, css, wait }
 import ./day { Day, Diary, Meal }
 import ./helpers { said_by, said_in_turn }
 import ./menu { Number }
-import ./player { absorbed, hold_for_a_word, is_wrung, scores }
+import ./player { Extent, absorbed, choose, hold_for_a_word, is_wrung, open_game, scores }
 import ./staging { load_diary, start_of }
 
 with test_tabs
-
-data Extent { width: Int, height: Int }
 
 // The README's limits, both sides of each size at which the styles change, and some between.
 fn any_window() -> List<Extent> {
@@ -21,27 +18,6 @@ fn any_window() -> List<Extent> {
   }
 
   windows
-}
-
-// This is as if from another tab, since a click on the settings might scroll the page.
-fn choose(tab: BrowserTab, pace: Str, has_hints: Bool) {
-  tab.store(
-    :local,
-    "choices",
-    "\{\"has_sound\":false,\"pace\":\"{pace}\",\"has_hints\":{has_hints}}",
-  )
-}
-
-fn open_in(window: Extent, diary: Diary, has_hints: Bool = true) -> BrowserTab {
-  tab = open_blank_tab()
-  tab.resize(window.width, window.height)
-  choose(tab, "gentle", has_hints)
-  tab.store(:local, "day", json.encode(diary))
-  tab.set_frame_rate(10)
-  tab.set_reduced_motion(true)
-  tab.visit("/")
-  wait(200ms)
-  tab
 }
 
 fn is_within(inner: BoundingBox, outer: BoundingBox) -> Bool {
@@ -61,7 +37,7 @@ fn buttons(tab: BrowserTab) -> List<BoundingBox> { tab.bounding_boxes(css(".cont
 
 test "a mouse that rests on the soak button can click every starred word of a dinner" {
   set_time_limit(4m)
-  tab = open_in(Extent { width: 1366, height: 650 }, start_of(:dinner))
+  tab = open_game(window: Extent { width: 1366, height: 650 }, diary: start_of(:dinner))
   before = buttons(tab)
   tab.hover("Hold to soak")
   while not is_wrung(tab) {
@@ -81,7 +57,7 @@ test "a mouse that rests on the soak button can click every starred word of a di
 test "on a laptop, the buttons stay put and in view through a midnight snack" {
   set_time_limit(3m)
   window = Extent { width: 1280, height: each(600, 720) }
-  tab = open_in(window, start_of(:midnight), has_hints: each(true, false))
+  tab = open_game(window: window, diary: start_of(:midnight), has_hints: each(true, false))
   before = buttons(tab)
   expect before.all(box => window.shows(box))
   while not is_wrung(tab) {
@@ -107,7 +83,7 @@ test "in any window, nothing that happens in a helping moves the buttons or shor
   start = Diary { ..start_of(:midnight), seed: number, menu: number }
   talk = Day.resumed(start)?.round.air.bubbles else panic("it's a day")
   windows = any_window()
-  tab = open_in(windows[0], start, has_hints: false)
+  tab = open_game(window: windows[0], diary: start, has_hints: false)
   tab.press("p")
   var before = windows.map(window => measure(tab, window))
   for (text, heard, pace, has_hints) in [
@@ -146,7 +122,7 @@ test "in a short window or on a phone, each of menu 42's helpings starts in view
     (844, 340),
   )
   window = Extent { width, height }
-  tab = open_in(window, Diary { seed: 1, meal: :breakfast, wrung: [], soaked: [] })
+  tab = open_game(window: window, diary: Diary { seed: 1, meal: :breakfast, wrung: [], soaked: [] })
   tab.visit("/?menu=42")
   wait(200ms)
   expect out_of_view(tab, window) == [] and tab.texts(css("mark")) == ["kettle"]
@@ -167,7 +143,7 @@ test "in a short window or on a phone, each of menu 42's helpings starts in view
 test "in any window, a helping starts with the talk, the topic and the soak button in view" {
   set_time_limit(5m)
   windows = any_window()
-  tab = open_in(windows[0], start_of(:midnight), has_hints: false)
+  tab = open_game(window: windows[0], diary: start_of(:midnight), has_hints: false)
   for window in windows {
     tab.resize(window.width, window.height)
     tab.reload()
@@ -200,7 +176,7 @@ test "on a phone, a clause that begins on a line's last word shows its points" {
     (320, Meal.midnight, three_deep, "hearsay +30, hearsay +60, hearsay +90"),
   )
   window = Extent { width, height: 664 }
-  tab = open_in(window, verdict_on(meal, text))
+  tab = open_game(window: window, diary: verdict_on(meal, text))
   expect tab.texts(css(".brace span")).join(", ") == labels
   expect has_readable_labels(tab, window) and not tab.overflows_horizontally(css("html"))
 }
@@ -218,7 +194,7 @@ test "in any window, every clause's name and points can be read" {
     "I wept if I wept if I wept if I wept if I wept",
   )
   windows = any_window().filter(window => window.height == 550)
-  tab = open_in(windows[0], verdict_on(:midnight, text))
+  tab = open_game(window: windows[0], diary: verdict_on(:midnight, text))
   for window in windows {
     tab.resize(window.width, window.height)
     expect (window, has_readable_labels(tab, window)) == (window, true)
@@ -240,7 +216,7 @@ test "on a narrow phone, New day shows whole after a four-figure midnight snack"
   var wrung = Meal.all.map(meal => said_by(:mum, "Gran wept {"again ".repeat(meal.capacity - 2)}"))
   wrung[4] = said_in_turn(three_deep)
   window = Extent { width: 320, height: 550 }
-  tab = open_in(window, Diary { seed: 1, meal: :midnight, wrung, soaked: [] })
+  tab = open_game(window: window, diary: Diary { seed: 1, meal: :midnight, wrung, soaked: [] })
   expect scores(tab) == ["1,600", "1,920"]
   expect has_a_whole_scoreboard(tab, window)
 }
@@ -260,7 +236,7 @@ test "in any window, the whole scoreboard shows, whatever the points" {
   set_time_limit(3m)
   (meal, total) = each((Meal.breakfast, "950"), (Meal.dinner, "7,700"), (Meal.midnight, "11,800"))
   windows = any_window().filter(window => window.height == 550)
-  tab = open_in(windows[0], richest_day(meal))
+  tab = open_game(window: windows[0], diary: richest_day(meal))
   expect tab.texts(css(".scoreboard p b")) == [total]
   for window in windows {
     tab.resize(window.width, window.height)
@@ -272,7 +248,12 @@ test "a new day starts in view, though its scoreboard is shorter than the last o
   set_time_limit(2m)
   (width, height) = each((320, 550), (700, 490), (960, 340))
   window = Extent { width, height }
-  tab = open_in(window, Diary { ..richest_day(:midnight), retry: :soaking, seconds_left: 2 })
+  tab = open_game(window: window, diary: Diary {
+    ..richest_day(:midnight),
+    retry: :soaking,
+    seconds_left: 2,
+  })
+
   tab.click("New day")
   tab.click("Start a new day")
   wait(200ms)
