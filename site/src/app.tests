@@ -57,15 +57,6 @@ test "the stars and the advice follow what's in the sponge" {
   expect tab.is_visible("Oops, this one can't be saved. Fill up with anything to wring it out.")
 }
 
-test "the page fits a phone and a laptop, with the button in view" {
-  (width, height) = each((360, 640), (820, 1100), (1366, 680))
-  tab = open_game()
-  tab.resize(width, height)
-  expect not tab.overflows_horizontally(css("html"))
-  button = tab.bounding_box("Hold to soak")
-  expect button.y + button.height <= F64(height)
-}
-
 test "random clicks and reloads break nothing" {
   set_time_limit(2m)
   open_game().run_random_steps(60)
@@ -77,24 +68,6 @@ test "leaving the tab lets go of the button" {
   tab.hide()
   tab.show()
   wait(5s)
-  expect absorbed(tab).is_empty()
-}
-
-test "a finger soaks for as long as it's down" {
-  tab = open_game()
-  tab.finger_down("Hold to soak", 30, 20)
-  wait(3s)
-  tab.finger_up()
-  wait(2s)
-  expect absorbed(tab) == ["why"]
-}
-
-test "a touch that the browser cancels lets go of the button" {
-  tab = open_game()
-  tab.finger_down("Hold to soak", 30, 20)
-  expect tab.attribute("Hold to soak", "aria-pressed") == "true"
-  tab.cancel_touch()
-  wait(4s)
   expect absorbed(tab).is_empty()
 }
 
@@ -133,15 +106,6 @@ test "whatever has a tooltip can be tabbed to" {
     },
   )
   expect tab.count(css(".note [data-tip]")) > 0
-}
-
-test "Space soaks after a finger has tapped a button" {
-  tab = open_game()
-  wait(2800ms)
-  tab.tap("Gentle")
-  wait(200ms)
-  tab.press("space")
-  expect absorbed(tab) == ["why"]
 }
 
 fn open_with_a_note() -> BrowserTab {

@@ -2,13 +2,11 @@
 import test_tabs { BrowserTab, css, open_tab, role, wait }
 import ./day { Diary }
 import ./family { Word }
-import ./helpers { said_by, said_in_turn }
-import ./player { open_game, scores, splice, tap_next_word }
+import ./helpers { said_by }
+import ./player { open_game, scores, splice, sum, tap_next_word }
 import ./staging { fill_with, load_diary, run_out, saved_diary }
 
 with test_tabs
-
-fn sum(tab: BrowserTab) -> Text { tab.texts(css(".sum span:not(.term), .term > *")).join(" ") }
 
 fn offers_bonus(tab: BrowserTab) -> Bool { tab.is_visible("No hints: a sentence earns +50.") }
 
@@ -232,28 +230,4 @@ test "a player who had hints off before there was a bonus earns it without touch
   tab.reload()
   splice(tab, "why does the moon smell")
   expect sum(tab) == with_bonus
-}
-
-test "on a phone, the longest sum fits, and only breaks before the ×" {
-  set_time_limit(2m)
-  words = said_in_turn("geese know who knows who knows the sponge sneezed {"again ".repeat(5)}")
-  wrung: List<List<Word>> = [[], [], [], [], words]
-  unaided = [false, false, false, false, true]
-  tab = open_game()
-  load_diary(tab, Diary { seed: 42, menu: 42, meal: :midnight, wrung, soaked: [], unaided })
-  expect sum(tab)
-    == "( 140 words + 180 nesting + 40 topic + 50 no hints ) × 5 speakers = 2,050 points"
-  for (width, height) in [(320, 480), (360, 640), (390, 844), (667, 375), (844, 390)] {
-    tab.resize(width, height)
-    expect not tab.overflows_horizontally(css("html, .verdict, .sum"))
-    for (first, last) in [("words", "no hints"), ("speakers", "points")] {
-      expect place_of(tab, first) == place_of(tab, last)
-    }
-  }
-}
-
-// How far down the page a term's label is, and how tall.
-fn place_of(tab: BrowserTab, label: Str) -> (F64, F64) {
-  box = tab.bounding_box(css(".term small", text: label))
-  (box.y, box.height)
 }

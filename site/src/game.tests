@@ -1,7 +1,5 @@
 import json
 import test_tabs { BrowserTab, css, wait }
-import ./day { Meal }
-import ./family { Speaker }
 import ./helpers { said_by }
 import ./player {
   absorbed, follow_the_stars, is_asking, next_word, open_game, passing, scores, soak_anything,
@@ -208,31 +206,6 @@ test "a word that was let past isn't let past on a new day" {
   first_word = tab.texts(css(".bubble"))[0]
   wait(5s)
   expect passing(tab) == first_word
-}
-
-test "the longest day comes back whole, and its scoreboard fits a phone" {
-  opening = [
-    (Speaker.pip, "geese know"),
-    (:dad, "who knows"),
-    (:zoe, "who"),
-    (:mum, "knows"),
-    (:gran, "Dad"),
-  ]
-  words = opening.flat_map(((speaker, text)) => said_by(speaker, text))
-    + said_by(:gran, "again ".repeat(7))
-  meals = Meal.all.map(meal => List.filled_by(meal.capacity, i => words[i]))
-  tab = open_game()
-  tab.store(:local, "day", json.encode(Diary {
-    seed: 1,
-    meal: :midnight,
-    wrung: meals,
-    soaked: [],
-  }))
-
-  tab.reload()
-  expect scores(tab) == ["0", "800", "900", "1,000", "1,150", "3,850"]
-  tab.resize(360, 640)
-  expect not tab.overflows_horizontally(css(".scoreboard, .scoreboard ol"))
 }
 
 // A breakfast whose seconds are being soaked, or were outdone, with "sneezed" where the damage

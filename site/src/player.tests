@@ -64,6 +64,9 @@ pub fn absorbed(tab: BrowserTab) -> List<Text> { tab.texts(css(".words .word")) 
 // The points of each meal that has been wrung, and then the day's.
 pub fn scores(tab: BrowserTab) -> List<Text> { tab.texts(css(".scoreboard b")) }
 
+// The verdict's sum, as one line.
+pub fn sum(tab: BrowserTab) -> Text { tab.texts(css(".sum span:not(.term), .term > *")).join(" ") }
+
 pub fn pinned(tab: BrowserTab) -> List<Text> { tab.texts(css(".note blockquote")) }
 
 pub fn is_wrung(tab: BrowserTab) -> Bool { tab.count(css(".verdict")) > 0 }

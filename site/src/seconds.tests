@@ -1,9 +1,8 @@
 // Taking seconds on the page.
 import json
 import test_tabs { BrowserTab, css, wait }
-import ./day { Diary, Meal }
+import ./day { Diary }
 import ./helpers { said_by }
-import ./menu { Number }
 import ./player { absorbed, open_game, pinned, scores, soak_anything, splice }
 import ./staging { fill_with, load_diary }
 
@@ -95,42 +94,6 @@ test "seconds can be taken by keyboard, going word by word" {
   expect tab.is_focused("Hold to soak") and tab.count(css(".blank")) == 5
   tab.press("space")
   expect absorbed(tab) == tab.texts(css(".bubble"))[..1]
-}
-
-fn is_in_view(tab: BrowserTab, target: Str, height: Int) -> Bool {
-  box = tab.bounding_box(target)
-  box.y > -1.0 and box.y + box.height < F64(height + 1)
-}
-
-test "on a phone, each helping starts with the talk and the soak button in view" {
-  set_time_limit(3m)
-  (width, height) = each((320, 480), (360, 640), (640, 360), (844, 390))
-  tab = open_game()
-  if each(false, true) { tab.click("Hints") }
-  tab.resize(width, height)
-  for address in ["/", "/?menu=42"] {
-    tab.visit(address)
-    wait(200ms)
-    expect is_in_view(tab, css(".stage"), height) and is_in_view(tab, "Hold to soak", height)
-  }
-
-  words = said_by(:gran, "geese know who knows who knows Dad {"again ".repeat(7)}")
-  wrung = Meal.all.map(meal => List.filled_by(meal.capacity, i => words[i]))
-  for (meal, buttons) in [
-    (Meal.dinner, "On to midnight snack"),
-    (Meal.midnight, "Seconds, please"),
-    (Meal.midnight, "Review the day|Play it again"),
-    (Meal.midnight, "Seconds, please|Today's menu|Start menu 20270301"),
-  ] {
-    number: Number = 99_999_999
-    diary = Diary { seed: number, menu: number, meal, wrung: wrung[..Int(meal) + 1], soaked: [] }
-    load_diary(tab, diary)
-    expect not tab.overflows_horizontally(css("html, .menu-bar, .onward"))
-    tab.scroll_by(css("html"), 0, 2000)
-    for button in buttons.split('|') { tab.click(button) }
-    wait(200ms)
-    expect is_in_view(tab, css(".stage"), height) and is_in_view(tab, "Hold to soak", height)
-  }
 }
 
 test "a day that was saved before there were seconds comes back as an ordinary day, with three" {

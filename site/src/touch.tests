@@ -79,3 +79,30 @@ test "wherever a finger begins to soak, it goes on until it's lifted, however it
   soaks_until_lifted(tab, css(picture), 264, 404, 0, 2700ms)
   expect absorbed(tab) == ["why"]
 }
+
+test "a finger soaks for as long as it's down" {
+  tab = open_game()
+  tab.finger_down("Hold to soak", 30, 20)
+  wait(3s)
+  tab.finger_up()
+  wait(2s)
+  expect absorbed(tab) == ["why"]
+}
+
+test "a touch that the browser cancels lets go of the button" {
+  tab = open_game()
+  tab.finger_down("Hold to soak", 30, 20)
+  expect tab.attribute("Hold to soak", "aria-pressed") == "true"
+  tab.cancel_touch()
+  wait(4s)
+  expect absorbed(tab).is_empty()
+}
+
+test "Space soaks after a finger has tapped a button" {
+  tab = open_game()
+  wait(2800ms)
+  tab.tap("Gentle")
+  wait(200ms)
+  tab.press("space")
+  expect absorbed(tab) == ["why"]
+}

@@ -1,9 +1,11 @@
 // Where things are in the window. These all run in Chromium.
+import json
 import test_tabs { BoundingBox, BrowserTab, css, wait }
 import ./day { Day, Diary, Meal }
+import ./family { Speaker, Word }
 import ./helpers { said_by, said_in_turn }
 import ./menu { Number }
-import ./player { Extent, absorbed, choose, hold_for_a_word, is_wrung, open_game, scores }
+import ./player { Extent, absorbed, choose, hold_for_a_word, is_wrung, open_game, scores, sum }
 import ./staging { load_diary, start_of }
 
 with test_tabs
@@ -20,20 +22,29 @@ fn any_window() -> List<Extent> {
   windows
 }
 
-fn is_within(inner: BoundingBox, outer: BoundingBox) -> Bool {
-  // Scrolling goes by whole pixels, and layout doesn't.
-  slack = 0.99
+// Scrolling goes by whole pixels, and layout doesn't.
+const under_a_pixel = 0.99
+
+fn is_within(inner: BoundingBox, outer: BoundingBox, slack: F64 = under_a_pixel) -> Bool {
   inner.x >= outer.x - slack
     and inner.y >= outer.y - slack
     and inner.x + inner.width <= outer.x + outer.width + slack
     and inner.y + inner.height <= outer.y + outer.height + slack
 }
 
-fn Extent.shows(self, box: BoundingBox) -> Bool {
-  is_within(box, BoundingBox { x: 0.0, y: 0.0, width: F64(@width), height: F64(@height) })
+fn Extent.shows(self, box: BoundingBox, slack: F64 = under_a_pixel) -> Bool {
+  is_within(box, BoundingBox { x: 0.0, y: 0.0, width: F64(@width), height: F64(@height) }, slack)
 }
 
 fn buttons(tab: BrowserTab) -> List<BoundingBox> { tab.bounding_boxes(css(".controls button")) }
+
+test "the page fits a phone and a laptop, with the button in view" {
+  (width, height) = each((360, 640), (820, 1100), (1366, 680))
+  tab = open_game()
+  tab.resize(width, height)
+  expect not tab.overflows_horizontally(css("html"))
+  expect Extent { width, height }.shows(tab.bounding_box("Hold to soak"), slack: 0.0)
+}
 
 test "a mouse that rests on the soak button can click every starred word of a dinner" {
   set_time_limit(4m)
@@ -104,8 +115,11 @@ test "in any window, nothing that happens in a helping moves the buttons or shor
 }
 
 // The picture has the floating words and their speakers' names in it.
-fn out_of_view(tab: BrowserTab, window: Extent) -> List<Text> {
-  parts: List<Text> = [".stage", "mark", "#soak"]
+fn out_of_view(
+  tab: BrowserTab,
+  window: Extent,
+  parts: [Text] = [".stage", "mark", "#soak"],
+) -> List<Text> {
   parts.filter(part => not window.shows(tab.bounding_box(css(part))))
 }
 
@@ -137,6 +151,39 @@ test "in a short window or on a phone, each of menu 42's helpings starts in view
     tab.click(button)
     wait(200ms)
     expect out_of_view(tab, window) == []
+  }
+}
+
+// The first of these is smaller than README.md's limits, so the topic needn't be in view.
+test "on a phone, each helping starts with the talk and the soak button in view" {
+  set_time_limit(3m)
+  (width, height) = each((320, 480), (360, 640), (640, 360), (844, 390))
+  window = Extent { width, height }
+  tab = open_game()
+  if each(false, true) { tab.click("Hints") }
+  tab.resize(width, height)
+  for address in ["/", "/?menu=42"] {
+    tab.visit(address)
+    wait(200ms)
+    expect out_of_view(tab, window, parts: [".stage", "#soak"]) == []
+  }
+
+  words = said_by(:gran, "geese know who knows who knows Dad {"again ".repeat(7)}")
+  wrung = Meal.all.map(meal => List.filled_by(meal.capacity, i => words[i]))
+  for (meal, buttons) in [
+    (Meal.dinner, "On to midnight snack"),
+    (Meal.midnight, "Seconds, please"),
+    (Meal.midnight, "Review the day|Play it again"),
+    (Meal.midnight, "Seconds, please|Today's menu|Start menu 20270301"),
+  ] {
+    number: Number = 99_999_999
+    diary = Diary { seed: number, menu: number, meal, wrung: wrung[..Int(meal) + 1], soaked: [] }
+    load_diary(tab, diary)
+    expect not tab.overflows_horizontally(css("html, .menu-bar, .onward"))
+    tab.scroll_by(css("html"), 0, 2000)
+    for button in buttons.split('|') { tab.click(button) }
+    wait(200ms)
+    expect out_of_view(tab, window, parts: [".stage", "#soak"]) == []
   }
 }
 
@@ -181,6 +228,30 @@ test "on a phone, a clause that begins on a line's last word shows its points" {
   expect has_readable_labels(tab, window) and not tab.overflows_horizontally(css("html"))
 }
 
+test "on a phone, the longest sum fits, and only breaks before the ×" {
+  set_time_limit(2m)
+  words = said_in_turn("geese know who knows who knows the sponge sneezed {"again ".repeat(5)}")
+  wrung: List<List<Word>> = [[], [], [], [], words]
+  unaided = [false, false, false, false, true]
+  tab = open_game()
+  load_diary(tab, Diary { seed: 42, menu: 42, meal: :midnight, wrung, soaked: [], unaided })
+  expect sum(tab)
+    == "( 140 words + 180 nesting + 40 topic + 50 no hints ) × 5 speakers = 2,050 points"
+  for (width, height) in [(320, 480), (360, 640), (390, 844), (667, 375), (844, 390)] {
+    tab.resize(width, height)
+    expect not tab.overflows_horizontally(css("html, .verdict, .sum"))
+    for (first, last) in [("words", "no hints"), ("speakers", "points")] {
+      expect place_of(tab, first) == place_of(tab, last)
+    }
+  }
+}
+
+// How far down the page a term's label is, and how tall.
+fn place_of(tab: BrowserTab, label: Str) -> (F64, F64) {
+  box = tab.bounding_box(css(".term small", text: label))
+  (box.y, box.height)
+}
+
 // This nests as deeply as a sentence of so many words can, with short words to begin its clauses.
 fn deepest(size: Int) -> Text {
   "{if size % 2 == 0 { "geese " } else { "" }}know {"who knows ".repeat((size - 3) / 2)}who sneezed"
@@ -210,6 +281,31 @@ fn has_a_whole_scoreboard(tab: BrowserTab, window: Extent) -> Bool {
     and parts.all(
       part => is_within(part, board) and parts.count(other => other.overlaps(part)) == 1
     )
+}
+
+test "the longest day comes back whole, and its scoreboard fits a phone" {
+  opening = [
+    (Speaker.pip, "geese know"),
+    (:dad, "who knows"),
+    (:zoe, "who"),
+    (:mum, "knows"),
+    (:gran, "Dad"),
+  ]
+  words = opening.flat_map(((speaker, text)) => said_by(speaker, text))
+    + said_by(:gran, "again ".repeat(7))
+  meals = Meal.all.map(meal => List.filled_by(meal.capacity, i => words[i]))
+  tab = open_game()
+  tab.store(:local, "day", json.encode(Diary {
+    seed: 1,
+    meal: :midnight,
+    wrung: meals,
+    soaked: [],
+  }))
+
+  tab.reload()
+  expect scores(tab) == ["0", "800", "900", "1,000", "1,150", "3,850"]
+  tab.resize(360, 640)
+  expect not tab.overflows_horizontally(css(".scoreboard, .scoreboard ol"))
 }
 
 test "on a narrow phone, New day shows whole after a four-figure midnight snack" {
