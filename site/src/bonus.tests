@@ -1,16 +1,12 @@
 // Earning and losing the bonus for no hints on the page.
-import test_tabs { BrowserTab, css, open_tab, role, wait }
+import test_tabs { BrowserTab, css, open_tab, wait }
 import ./day { Diary }
 import ./family { Word }
 import ./helpers { said_by }
-import ./player { open_game, scores, splice, sum, tap_next_word }
+import ./player { offers_bonus, open_game, scores, splice, sum, switch_hints, tap_next_word }
 import ./staging { fill_with, load_diary, run_out, saved_diary }
 
 with test_tabs
-
-fn offers_bonus(tab: BrowserTab) -> Bool { tab.is_visible("No hints: a sentence earns +50.") }
-
-fn switch_hints(tab: BrowserTab) { tab.click(role(:button, "Hints")) }
 
 // Each seed is one with which the words that `fill_with` waits for come soon.
 fn open_breakfast(seed: u32 = 83987) -> BrowserTab {
@@ -194,19 +190,6 @@ test "only hints lose the bonus, in any tab, and nothing brings it back" {
   tap_next_word(tab)
   run_out(tab, saved_diary(tab), said_by(:mum, "geese sneezed"))
   expect scores(tab) == if is_kept { ["70", "70"] } else { ["20", "20"] }
-}
-
-test "losing the bonus in one tab doesn't save its day over another's" {
-  first = open_game()
-  switch_hints(first)
-  splice(first, "why")
-  second = open_tab("/?menu=42")
-  second.click("Start menu 42")
-  tap_next_word(second)
-  before = saved_diary(second)
-  expect offers_bonus(first) and offers_bonus(second)
-  for _ in 0..2 { switch_hints(first) }
-  expect not offers_bonus(first) and not offers_bonus(second) and saved_diary(second) == before
 }
 
 test "the bonus is earned and lost as usual if nothing can be saved" {

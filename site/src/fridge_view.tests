@@ -1,7 +1,7 @@
 import json
 import test_tabs { BrowserTab, css, wait }
 import ./fridge { Fridge }
-import ./player { follow_the_stars, open_game, pinned, splice }
+import ./player { open_game, pinned, splice }
 
 with test_tabs
 
@@ -38,15 +38,6 @@ test "a note can be copied, taken down and put back" {
   expect pinned(tab).is_empty()
   tab.press_in("Undo", "space")
   expect pinned(tab) == ["Why does the moon smell?"]
-}
-
-test "two tabs that play at once share the fridge" {
-  set_time_limit(2m)
-  tabs = [open_game(), open_game()]
-  splice(tabs[0], "why does the moon")
-  follow_the_stars(tabs[1])
-  follow_the_stars(tabs[0])
-  expect pinned(tabs[0]).size == 2 and pinned(tabs[0]) == pinned(tabs[1])
 }
 
 test "a damaged save leaves an empty fridge that still works" {

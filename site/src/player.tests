@@ -9,7 +9,7 @@
 // Menu 42's breakfast, whose topic is the kettle, begins:
 //   Pip: why does the sock smell like glitter
 import json
-import test_tabs { BrowserTab, css, open_blank_tab, open_tab, wait }
+import test_tabs { BrowserTab, css, open_blank_tab, open_tab, role, wait }
 import ./day { Diary }
 
 pub data Extent { width: Int, height: Int }
@@ -67,13 +67,33 @@ pub fn scores(tab: BrowserTab) -> List<Text> { tab.texts(css(".scoreboard b")) }
 // The verdict's sum, as one line.
 pub fn sum(tab: BrowserTab) -> Text { tab.texts(css(".sum span:not(.term), .term > *")).join(" ") }
 
+// What the verdict shows of its points, an earlier helping, and the seconds that are left.
+pub fn standing(tab: BrowserTab) -> List<Text> {
+  tab.texts(css(".term:last-child b, .earlier, .seconds small"))
+}
+
 pub fn pinned(tab: BrowserTab) -> List<Text> { tab.texts(css(".note blockquote")) }
+
+// All that the page shows of the day, but for the talk.
+pub fn progress(tab: BrowserTab) -> List<Text> {
+  tab.texts(css("[aria-current=step] span, .scoreboard b, mark, .who, .words .word, .balloon"))
+}
+
+pub fn is_a_fresh_day(tab: BrowserTab) -> Bool {
+  tab.texts(css("[aria-current=step] span, .scoreboard b")) == ["Breakfast", "0"]
+    and tab.count(css(".blank")) == 5
+    and tab.is_visible("Pause")
+}
 
 pub fn is_wrung(tab: BrowserTab) -> Bool { tab.count(css(".verdict")) > 0 }
 
 pub fn is_asking(tab: BrowserTab) -> Bool { tab.is_visible("Give up on today?") }
 
+pub fn offers_bonus(tab: BrowserTab) -> Bool { tab.is_visible("No hints: a sentence earns +50.") }
+
 pub const ran_out = "The talk ran out before the sponge had a sentence."
+
+pub fn switch_hints(tab: BrowserTab) { tab.click(role(:button, "Hints")) }
 
 // Waits for another word to reach the sponge.
 pub fn next_word(tab: BrowserTab) -> Text {

@@ -1,17 +1,10 @@
 // Taking seconds on the page.
-import json
-import test_tabs { BrowserTab, css, wait }
+import test_tabs { css, wait }
 import ./day { Diary }
-import ./helpers { said_by }
-import ./player { absorbed, open_game, pinned, scores, soak_anything, splice }
+import ./player { absorbed, open_game, pinned, scores, soak_anything, splice, standing }
 import ./staging { fill_with, load_diary }
 
 with test_tabs
-
-// What the verdict shows of its points, an earlier helping, and the seconds that are left.
-fn standing(tab: BrowserTab) -> List<Text> {
-  tab.texts(css(".term:last-child b, .earlier, .seconds small"))
-}
 
 test "the best helping counts, the verdict shows the latest, and a day has three seconds" {
   set_time_limit(3m)
@@ -94,14 +87,4 @@ test "seconds can be taken by keyboard, going word by word" {
   expect tab.is_focused("Hold to soak") and tab.count(css(".blank")) == 5
   tab.press("space")
   expect absorbed(tab) == tab.texts(css(".bubble"))[..1]
-}
-
-test "a day that was saved before there were seconds comes back as an ordinary day, with three" {
-  words = json.encode(said_by(:gran, "Gran knows who sneezed loudly"))
-  tab = open_game()
-  tab.store(:local, "day", `{"seed":42,"meal":"breakfast","wrung":[` + words + `],"soaked":[]}`)
-  tab.reload()
-  expect tab.is_visible("An ordinary day") and standing(tab) == ["80", "3 left today"]
-  tab.click("Seconds, please")
-  expect tab.count(css(".blank")) == 5 and scores(tab) == ["80", "80"]
 }

@@ -1,12 +1,12 @@
-// Which tab's day is kept, when a menu's talk runs out.
+// Several tabs at once: what they share, and whose day is kept.
 import json
 import random
-import test_tabs { BrowserTab, css, wait }
+import test_tabs { BrowserTab, css, open_tab, wait }
 import ./day { Day, Diary }
 import ./helpers { said_by }
 import ./player {
-  absorbed, follow_the_stars, hold_for_a_word, is_asking, is_wrung, open_game, ran_out, scores,
-  soak_anything,
+  absorbed, follow_the_stars, hold_for_a_word, is_asking, is_wrung, offers_bonus, open_game, pinned,
+  progress, ran_out, scores, soak_anything, splice, switch_hints, tap_next_word,
 }
 import ./staging { load_diary, near_the_end, saved_diary, start_of }
 
@@ -20,6 +20,46 @@ fn resume_until_wrung(tab: BrowserTab) {
   tab.click("Resume")
   while not is_wrung(tab) { wait(2s) }
   wait(2s)
+}
+
+test "open tabs keep their own days, and a reload gets the one that last moved on" {
+  set_time_limit(2m)
+  tabs = [open_game(), open_game()]
+  splice(tabs[0], "why does the moon smell")
+  splice(tabs[1], "those slugs")
+  expect absorbed(tabs[0]).size == 5 and progress(open_game()) == progress(tabs[1])
+
+  tabs[0].click("On to lunch")
+  wait(5s)
+  expect absorbed(tabs[1]) == ["those", "slugs"]
+  expect progress(open_game()) == progress(tabs[0])
+
+  // Neither a pause nor the talk going by counts as moving on.
+  tabs[1].press("p")
+  tabs[1].reload()
+  expect progress(tabs[1]) == progress(tabs[0]) and tabs[1].count(css(".blank")) == 7
+}
+
+test "two tabs that play at once share the fridge" {
+  set_time_limit(2m)
+  tabs = [open_game(), open_game()]
+  splice(tabs[0], "why does the moon")
+  follow_the_stars(tabs[1])
+  follow_the_stars(tabs[0])
+  expect pinned(tabs[0]).size == 2 and pinned(tabs[0]) == pinned(tabs[1])
+}
+
+test "losing the bonus in one tab doesn't save its day over another's" {
+  first = open_game()
+  switch_hints(first)
+  splice(first, "why")
+  second = open_tab("/?menu=42")
+  second.click("Start menu 42")
+  tap_next_word(second)
+  before = saved_diary(second)
+  expect offers_bonus(first) and offers_bonus(second)
+  for _ in 0..2 { switch_hints(first) }
+  expect not offers_bonus(first) and not offers_bonus(second) and saved_diary(second) == before
 }
 
 test "talk that runs out in an idle tab leaves the day that was played in another" {
