@@ -282,7 +282,7 @@ test "the first hundred menus have the topics and the talk that they've always h
 
 type Play = soak_star | switch_hints | let_pass | reload
 
-// The model knows nothing of spells. It watches the hints at every moment, as the ticket has it.
+// The model knows nothing of spells. It watches the hints at every moment.
 test "a helping earns the bonus just when hints were off from its first word" (
   seed: u8,
   is_a_menu: Bool,

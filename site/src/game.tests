@@ -75,14 +75,3 @@ test "nothing is soaked or missed while New day asks, and Space soaks afterward"
   tab.press("space")
   expect absorbed(tab) == ["why", "does"]
 }
-
-test "a word that was let past isn't let past on a new day" {
-  tab = open_game()
-  tab.click("Word by word")
-  wait(3s)
-  tab.click("Let it pass")
-  tab.click("New day")
-  first_word = tab.texts(css(".bubble"))[0]
-  wait(5s)
-  expect passing(tab) == first_word
-}

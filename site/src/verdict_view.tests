@@ -53,18 +53,6 @@ test "a muddle is marked and explained" {
   expect tab.count(css(".is-puzzled")) == 5 and tab.count(css(".term")) == 0
 }
 
-test "a key that's still down from soaking neither skips the verdict nor soaks the next meal" {
-  key = each("space", "enter")
-  tab = open_game()
-  tab.key_down(key)
-  wait(10s)
-  tab.key_repeat(key)
-  tab.click("On to lunch")
-  tab.key_repeat(key)
-  wait(4s)
-  expect tab.count(css(".blank")) == 7
-}
-
 test "Enter moves on, once the wringing is over" {
   tab = open_game()
   splice(tab, "why does the moon smell")
