@@ -1,5 +1,7 @@
 import test_tabs { css, wait }
+import ./helpers { said_by }
 import ./player { absorbed, open_game, scores, soak_anything, splice }
+import ./staging { verdict_on }
 
 with test_tabs
 
@@ -39,6 +41,20 @@ test "a whole day is added up, reviewed and remembered" {
   soak_anything(tab)
   tab.reload()
   expect tab.is_visible("Best day: 640")
+}
+
+test "the review says that a day is the best yet only if it is, and it earned something" {
+  (text, points, best_day, is_best) = each<(Text, Int, Text?, Bool)>(
+    ("you and I eloped again", 50, "50", true),
+    ("you and I eloped again", 50, "640", false),
+    ("the the", 0, none, false),
+  )
+  tab = open_game(diary: verdict_on(:midnight, said_by(:mum, text)))
+  tab.store(:local, "best-day", best_day)
+  expect tab.texts(css(".freezer p")).first() == best_day.map(best => "Best day: {best}")
+  tab.click("Review the day")
+  expect tab.is_visible("{points} points: Damp Dishcloth")
+  expect tab.is_visible("Your best day yet") == is_best
 }
 
 test "each rank begins at its own score" {

@@ -1,6 +1,6 @@
 // Holding and letting go, by key or mouse, and what Space does. Fingers are in touch.tests.
 import test_tabs { BrowserTab, css, role, wait }
-import ./player { absorbed, next_word, open_game }
+import ./player { absorbed, next_word, open_game, passing }
 
 with test_tabs
 
@@ -65,6 +65,20 @@ test "a key that's still down from soaking neither skips the verdict nor soaks t
   tab.key_repeat(key)
   wait(4s)
   expect tab.count(css(".blank")) == 7
+}
+
+// test/assisted_click.py has the click that comes with no press before it.
+test "a right click on the button or the sponge soaks nothing" {
+  tab = open_game("/?menu=42")
+  tab.click("Word by word")
+  wait(5s)
+  tab.right_click("Hold to soak")
+  tab.right_click(css(".sponge"))
+  wait(3s)
+  expect passing(tab) == "why" and absorbed(tab).is_empty()
+  tab.click("Hold to soak")
+  wait(3s)
+  expect passing(tab) == "does" and absorbed(tab) == ["why"]
 }
 
 fn open_with_a_note() -> BrowserTab {

@@ -6,9 +6,9 @@ pub fn said_by(speaker: Speaker, text: Str) -> List<Word> {
   words_in(text).map(word => Word { text: word, speaker })
 }
 
-// Each word is from the next of the family, in the order of `Speaker.all`, and then round again.
-pub fn said_in_turn(text: Str) -> List<Word> {
+// The first so many of `Speaker.all` take turns, a word each.
+pub fn said_in_turn(text: Str, people: Size = Speaker.all.size) -> List<Word> {
   var words = said_by(:gran, text)
-  for i, edit word in words { word.speaker = Speaker.all[i % Speaker.all.size] }
+  for i, edit word in words { word.speaker = Speaker.all[i % people] }
   words
 }

@@ -79,6 +79,16 @@ test "a pause lasts until it's ended, or the sponge soaks" {
   expect absorbed(tab) == ["why"] and tab.is_visible("Pause")
 }
 
+test "P does nothing at a verdict, so the next meal's talk starts unpaused" {
+  tab = open_game("/?menu=42")
+  soak_anything(tab)
+  tab.press("p")
+  tab.click("On to lunch")
+  first_word = tab.texts(css(".bubble"))[0]
+  wait(2800ms)
+  expect tab.is_visible("Pause") and passing(tab) == first_word
+}
+
 test "the key that lets a word pass doesn't end a pause at other paces" {
   tab = open_game()
   tab.press("p")

@@ -2,10 +2,11 @@
 import json
 import test_tabs { css, wait }
 import ./day { Diary }
+import ./family { Speaker }
 import ./helpers { said_by }
 import ./player {
-  absorbed, follow_the_stars, is_a_fresh_day, open_game, passing, progress, scores, soak_anything,
-  splice, standing,
+  absorbed, follow_the_stars, is_a_fresh_day, offers_bonus, open_game, passing, progress, scores,
+  soak_anything, splice, standing, sum,
 }
 import ./staging { load_diary, saved_diary }
 
@@ -151,4 +152,60 @@ test "the game plays on if nothing can be saved" {
   tab.click("On to lunch")
   soak_anything(tab)
   expect absorbed(tab).size == 7
+}
+
+// These two spell the saved form out, so they fail if it changes.
+test "a saved helping that was outdone opens with its own bonus, and so does the one that counts" {
+  tab = open_game()
+  tab.store(
+    :local,
+    "day",
+    `{"seed":42,"meal":"breakfast","wrung":[[{"text":"geese","speaker":"gran"},`
+      + `{"text":"sneezed","speaker":"mum"}]],"soaked":[],"seconds_left":2,`
+      + `"retry":{"outdone":[{"text":"duck","speaker":"gran"}]},"menu":42,"heard":0,`
+      + `"unaided":[true,false,false,false,false],"is_outdone_unaided":true}`,
+  )
+  tab.reload()
+  expect tab.texts(css(".balloon")) == ["Duck!"]
+  expect sum(tab) == "( 10 words + 50 no hints ) × 1 speaker = 60 points"
+  expect standing(tab)
+    == ["Your earlier helping still counts, for 140 points.", "60", "2 left today"]
+  expect scores(tab) == ["140", "140"]
+}
+
+test "a sponge's words are saved with their place in the talk and their spell" {
+  tab = open_game("/?menu=42")
+  tab.store(:local, "choices", `{"has_sound":false,"has_hints":false,"spell":7}`)
+  splice(tab, "the sock")
+  expect tab.stored(:local, "day")
+    == `{"seed":42,"meal":"breakfast","wrung":[],"soaked":[{"text":"the","speaker":"pip"},`
+      + `{"text":"sock","speaker":"pip"}],"seconds_left":3,"menu":42,"heard":4,`
+      + `"unaided":[false,false,false,false,false],"is_outdone_unaided":false,"begun_in":7}`
+
+  tab.reload()
+  expect tab.is_visible("Resume") and tab.is_visible("9 remarks to come") and offers_bonus(tab)
+  expect tab.texts(css(".name-tag"))[0] == "Pip"
+  expect tab.texts(css(".by-pip .bubble")) == ["smell", "like", "glitter"]
+
+  tab.store(:local, "choices", `{"has_sound":false,"has_hints":false,"spell":8}`)
+  tab.reload()
+  expect absorbed(tab) == ["the", "sock"] and not offers_bonus(tab)
+}
+
+test "an ordinary day's talk follows from its seed, the words soaked and the seconds taken" {
+  (soaked, is_seconds, speaker, remark) = each(
+    ("", false, Speaker.mum, "the lentils danced in the goose"),
+    ("Gran knows", false, Speaker.gran, "the budgie believed that Elvis ate his teeth"),
+    ("", true, Speaker.dad, "the goose polished my sausage"),
+    ("Gran knows", true, Speaker.dad, "let's whisk another cheap moustache"),
+  )
+  var diary = Diary { seed: 7, meal: :breakfast, wrung: [], soaked: said_by(:gran, soaked) }
+  if is_seconds {
+    wrung = [said_by(:gran, "Gran knows who sneezed loudly")]
+    diary = Diary { ..diary, wrung, seconds_left: 2, retry: :soaking }
+  }
+
+  tab = open_game(diary: diary)
+  expect tab.texts(css("mark")) == ["goose"] and tab.texts(css(".name-tag"))[0] == speaker.title
+  expect tab.texts(css(".by-{speaker.name} .bubble")).join(" ") == remark
 }

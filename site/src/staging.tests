@@ -47,3 +47,8 @@ pub fn fill_with(tab: BrowserTab, text: Str) {
   splice(tab, last)
   wait(2s)
 }
+
+// Menu 42, once these words have been wrung at this meal.
+pub fn verdict_on(meal: Meal, words: [Word]) -> Diary {
+  Diary { ..start_of(meal), wrung: start_of(meal).wrung + [words] }
+}

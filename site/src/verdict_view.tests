@@ -1,5 +1,7 @@
 import test_tabs { css, wait }
-import ./player { absorbed, follow_the_stars, is_wrung, open_game, soak_anything, splice }
+import ./helpers { said_in_turn }
+import ./player { absorbed, follow_the_stars, is_wrung, open_game, scores, soak_anything, splice }
+import ./staging { verdict_on }
 
 with test_tabs
 
@@ -80,4 +82,17 @@ test "the page takes a question inside a sentence, and shows it as hearsay" {
   follow_the_stars(tab)
   expect tab.texts(css(".brace"))[0] == "hearsay +30" and tab.count(css(".marked")) == 0
   expect tab.texts(css(".balloon"))[0].ends_with(".")
+}
+
+test "the heading follows the speakers and the nesting" {
+  (text, people, points, heading) = each(
+    ("Gran knows who sneezed loudly", 1, "80", "A sentence! Though it all came from one mouth."),
+    ("Gran knows who sneezed loudly", 2, "160", "A sentence with hidden depths!"),
+    ("Gran knows who sneezed loudly", 4, "320", "Magnificent. Gran needs to sit down."),
+    ("you and I eloped again", 3, "150", "A sentence! Nobody remembers saying it."),
+    ("you and I eloped again", 4, "200", "A sentence! The table looks guilty."),
+    ("the goose sneeze loudly today", 1, "0", "Glub. That isn't a sentence."),
+  )
+  tab = open_game(diary: verdict_on(:breakfast, said_in_turn(text, people: Size(people))))
+  expect tab.texts(css("#verdict-title")) == [heading] and scores(tab) == [points, points]
 }

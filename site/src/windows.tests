@@ -6,7 +6,7 @@ import ./family { Speaker, Word }
 import ./helpers { said_by, said_in_turn }
 import ./menu { Number }
 import ./player { Extent, absorbed, choose, hold_for_a_word, is_wrung, open_game, scores, sum }
-import ./staging { load_diary, start_of }
+import ./staging { load_diary, start_of, verdict_on }
 
 with test_tabs
 
@@ -199,10 +199,6 @@ test "in any window, a helping starts with the talk, the topic and the soak butt
   }
 }
 
-fn verdict_on(meal: Meal, text: Str) -> Diary {
-  Diary { ..start_of(meal), wrung: start_of(meal).wrung + [said_in_turn(text)] }
-}
-
 // A label is white, so it can only be read where it's on a bar, with no other label over it.
 fn has_readable_labels(tab: BrowserTab, window: Extent) -> Bool {
   labels = tab.bounding_boxes(css(".brace span"))
@@ -223,7 +219,7 @@ test "on a phone, a clause that begins on a line's last word shows its points" {
     (320, Meal.midnight, three_deep, "hearsay +30, hearsay +60, hearsay +90"),
   )
   window = Extent { width, height: 664 }
-  tab = open_game(window: window, diary: verdict_on(meal, text))
+  tab = open_game(window: window, diary: verdict_on(meal, said_in_turn(text)))
   expect tab.texts(css(".brace span")).join(", ") == labels
   expect has_readable_labels(tab, window) and not tab.overflows_horizontally(css("html"))
 }
@@ -265,7 +261,7 @@ test "in any window, every clause's name and points can be read" {
     "I wept if I wept if I wept if I wept if I wept",
   )
   windows = any_window().filter(window => window.height == 550)
-  tab = open_game(window: windows[0], diary: verdict_on(:midnight, text))
+  tab = open_game(window: windows[0], diary: verdict_on(:midnight, said_in_turn(text)))
   for window in windows {
     tab.resize(window.width, window.height)
     expect (window, has_readable_labels(tab, window)) == (window, true)
