@@ -5,7 +5,7 @@ import ./dictionary
 import ./family { Word }
 import ./menu { Number }
 import ./remarks
-import ./round { Round, Spell }
+import ./round { Progress, Round, Spell }
 import ./saying { Saying }
 import ./sponge { Capacity }
 
@@ -128,24 +128,31 @@ fn round_for(
   seed: u32,
   number: Number?,
   seconds_left: SecondsLeft,
-  soaked: [Word] = [],
-  heard: Size = 0,
-  begun_in: Spell? = none,
+  progress: Progress = Progress {},
 ) -> Round {
-  proved require soaked.size < meal.capacity and (begun_in is none or soaked.size > 0)
-  proved require heard == 0
-    or (soaked.size > 0 and number is some(set) and heard <= talk_at(meal, set).size)
+  proved require can_reach(progress, meal, number)
 
+  topic = topic_at(meal, seed)
   if number is some(set) {
-    script = script_at(meal, set)
-    return Round.of_script(meal.capacity, topic_at(meal, seed), script, soaked, heard, begun_in)
+    return Round.of_script(meal.capacity, topic, script_at(meal, set), progress)
   }
 
-  // Endless talk depends on the seconds taken and on how much has been soaked, so a meal that's
-  // served again or resumed doesn't start over.
-  seconds_taken = seconds_a_day - seconds_left
-  talk = (seconds_taken << 48) + (soaked.size << 40) + Int(seed) * Meal.all.size + Int(meal)
-  Round(meal.capacity, topic_at(meal, seed), talk, soaked, begun_in)
+  talk_seed = chatter_seed(meal, seed, seconds_a_day - seconds_left, progress.soaked.size)
+  Round(meal.capacity, topic, talk_seed, progress)
+}
+
+// A helping of this meal could have got this far.
+fn can_reach(progress: Progress, meal: Meal, number: Number?) -> Bool {
+  // A menu's talk is slow to make, so that's only done if some of it has been heard.
+  script_size = if progress.heard > 0 and number is some(set) { talk_at(meal, set).size } else { 0 }
+  progress.is_possible(meal.capacity, script_size)
+}
+
+// Endless talk depends on the seconds taken and the words soaked, so a meal that's served again or
+// resumed doesn't start over. Each part has bits of its own, so no two cases share a seed: the day
+// and its meal fit in the lowest 40, and a sponge's count of words in the next 8.
+fn chatter_seed(meal: Meal, seed: u32, seconds_taken: Int, words_soaked: Size) -> Int {
+  (seconds_taken << 48) + (words_soaked << 40) + Int(seed) * Meal.all.size + Int(meal)
 }
 
 // What this meal's latest helping wrung out, or none if the sponge is still listening.
@@ -313,6 +320,10 @@ pub fn Day.diary(self) -> Diary {
   }
 }
 
+fn Diary.progress(self) -> Progress {
+  Progress { soaked: @soaked, heard: @heard, begun_in: @begun_in }
+}
+
 fn Diary.could_be_true(self) -> Bool {
   has_wrung = @wrung.size == Int(@meal) + 1
   fits_the_meal = match @retry {
@@ -321,13 +332,8 @@ fn Diary.could_be_true(self) -> Bool {
     some(:outdone(words)) => has_wrung and @soaked.is_empty() and @could_wring(words, @meal)
   }
 
-  fits_the_talk = match @menu {
-    some(number) => @seed == number
-      and (@heard == 0 or (@soaked.size > 0 and @heard <= talk_at(@meal, number).size))
-    none => @heard == 0
-  }
-
-  if not (fits_the_meal and fits_the_talk and @soaked.size < @meal.capacity) { return false }
+  fits_the_talk = (@menu is none or @menu == @seed) and can_reach(@progress(), @meal, @menu)
+  if not (fits_the_meal and fits_the_talk) { return false }
   if not @bonuses_have_helpings() { return false }
   for i, words in @wrung {
     if not @could_wring(words, Meal.all[i]) { return false }
@@ -337,8 +343,7 @@ fn Diary.could_be_true(self) -> Bool {
 }
 
 fn Diary.bonuses_have_helpings(self) -> Bool {
-  (@begun_in is none or @soaked.size > 0)
-    and (@retry is some(:outdone(_)) or not @is_outdone_unaided)
+  (@retry is some(:outdone(_)) or not @is_outdone_unaided)
     and Meal.all.all(meal => Int(meal) < @wrung.size or not @unaided[Int(meal)])
 }
 
@@ -364,7 +369,7 @@ pub fn Day.resumed(diary: Diary) -> Day? {
   }
 
   if not diary.could_be_true() { return none }
-  Diary { seed, meal, wrung, soaked, seconds_left, retry, menu: number, heard, .. } = diary
+  Diary { seed, meal, wrung, seconds_left, retry, menu: number, .. } = diary
   var sayings = List<Saying>()
   for i, words in wrung {
     sayings.push(saying_at(Meal.all[i], seed, words, diary.unaided[i]))
@@ -376,8 +381,7 @@ pub fn Day.resumed(diary: Diary) -> Day? {
     else => :soaking
   }
 
-  round =
-    round_for(meal, seed, number, seconds_left, soaked, heard: heard, begun_in: diary.begun_in)
+  round = round_for(meal, seed, number, seconds_left, diary.progress())
   Day { menu: number, meal, round, sayings, helping, seconds_left, seed }
 }
 

@@ -1,4 +1,4 @@
-// One meal's eavesdropping: the family talks until the sponge is full, or the talk runs out.
+// One helping's eavesdropping: the family talks until the sponge is full, or the talk runs out.
 import random { Rng }
 import ./air { Air, waiting_at, words_passing }
 import ./family { Speaker, Word }
@@ -38,37 +38,49 @@ pub type Round {
       and @air.words_to_come() == words[words.size - @air.waiting().size..]
   }
 
+// How far a round has got, which is all that it takes to go on with it. The fields are as in Round.
+pub data Progress { soaked: List<Word> = [], heard: Size = 0, begun_in: Spell? = none }
+
+pub fn Round.progress(self) -> Progress {
+  Progress { soaked: @sponge.words, heard: @heard, begun_in: @begun_in }
+}
+
+// A sponge of this size could be listening at this point, in a script of so many words. Endless
+// talk counts as a script of none.
+pub fn Progress.is_possible(self, capacity: Capacity, script_size: Int) -> Bool {
+  @soaked.size < capacity
+    and @heard <= script_size
+    and (@soaked.size > 0 or (@heard == 0 and @begun_in is none))
+}
+
 pub fn Round.new(
   capacity: Capacity,
   topic: Str,
   seed: Int,
-  soaked: [Word] = [],
-  begun_in: Spell? = none,
+  progress: Progress = Progress {},
 ) -> Round {
-  proved require soaked.size < capacity and (begun_in is none or soaked.size > 0)
-  claim result.sponge.words == soaked and result.sponge.capacity == capacity
-  claim result.topic == topic and result.talk is :endless(_) and result.begun_in == begun_in
+  proved require progress.is_possible(capacity, 0)
+  claim result.progress() == progress and result.sponge.capacity == capacity
+  claim result.topic == topic and result.talk is :endless(_)
 
   var air = Air(), chatter = Chatter { rng: random.new(seed) }
   chatter.keep_talking(edit air, topic)
-  Round { topic, sponge: holding(soaked, capacity), air, talk: :endless(chatter), begun_in }
+  sponge = holding(progress.soaked, capacity)
+  Round { topic, sponge, air, talk: :endless(chatter), begun_in: progress.begun_in }
 }
 
 pub fn Round.of_script(
   capacity: Capacity,
   topic: Str,
   script: [List<Word>],
-  soaked: [Word],
-  heard: Size,
-  begun_in: Spell?,
+  progress: Progress,
 ) -> Round {
-  proved require soaked.size < capacity and heard <= menu.spoken(script).size
-  proved require (heard == 0 and begun_in is none) or soaked.size > 0
-  claim result.sponge.words == soaked and result.sponge.capacity == capacity
-  claim result.topic == topic and result.heard == heard and result.begun_in == begun_in
-  claim result.talk is :scripted(words) and words == menu.spoken(script)
-  claim result.air.words_to_come() == menu.spoken(script)[heard..]
+  proved require progress.is_possible(capacity, menu.spoken(script).size)
+  claim result.progress() == progress and result.sponge.capacity == capacity
+  claim result.topic == topic and result.talk is :scripted(words) and words == menu.spoken(script)
+  claim result.air.words_to_come() == menu.spoken(script)[progress.heard..]
 
+  Progress { soaked, heard, begun_in } = progress
   air = Air.of_script(script, heard)
   talk = Talk.scripted(menu.words_of(script))
   Round { topic, sponge: holding(soaked, capacity), air, talk, heard, begun_in }
