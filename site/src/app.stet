@@ -4,6 +4,7 @@ import widgets/toasts
 import widgets/tooltips
 import ./day { Day }
 import ./day_view { DayReview, MenuBar, Scoreboard }
+import ./diary { Diary }
 import ./fridge { Fridge }
 import ./fridge_view { FridgeDoor }
 import ./game
@@ -20,7 +21,7 @@ claim never uses Fridge.unpin except [keepsakes.take_down]
 claim never uses Fridge.put_back except [keepsakes.take_down]
 
 // No saved day is played until its words have been checked.
-claim never uses Day.resumed except [Day.opened]
+claim never uses Day.at except [Diary.checked_day]
 
 type Shortcut = pause | let_pass | help
 

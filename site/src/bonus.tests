@@ -1,6 +1,6 @@
 // Earning and losing the bonus for no hints on the page.
 import test_tabs { BrowserTab, css, open_tab, wait }
-import ./day { Diary }
+import ./diary { Diary }
 import ./family { Word }
 import ./helpers { said_by }
 import ./player { offers_bonus, open_game, scores, splice, sum, switch_hints, tap_next_word }

@@ -1,7 +1,6 @@
-// A game is a day of meals, with a larger sponge at each.
+// A game is a day of meals, with a larger sponge at each. diary.stet has how one is saved.
 import json { Json }
 import random
-import ./dictionary
 import ./family { Word }
 import ./menu { Number }
 import ./remarks
@@ -24,7 +23,8 @@ pub const seconds_a_day = 3
 
 pub type SecondsLeft = Int where 0 <= it <= seconds_a_day
 
-// How the meal's latest helping stands. It's outdone if an earlier one earned as much.
+// How the meal's latest helping stands, whether that's its first or its seconds. It's outdone if an
+// earlier one earned as much.
 pub type Helping = soaking | counts | outdone(Saying)
 
 pub type Day {
@@ -36,7 +36,7 @@ pub type Day {
   pub readonly sayings: List<Saying>,
   pub readonly helping: Helping,
   pub readonly seconds_left: SecondsLeft,
-  seed: u32,
+  pub readonly seed: u32,
 }
   claim Int(@meal) <= @sayings.size <= Int(@meal) + 1
   claim @round.sponge.capacity == @meal.capacity
@@ -112,7 +112,7 @@ fn first_helping(seed: u32, number: Number?) -> Day {
   }
 }
 
-fn topic_at(meal: Meal, seed: u32) -> Text {
+pub fn topic_at(meal: Meal, seed: u32) -> Text {
   var rng = random.new(seed)
   remarks.pick_topics(Meal.all.size, edit rng)[Int(meal)]
 }
@@ -142,7 +142,7 @@ fn round_for(
 }
 
 // A helping of this meal could have got this far.
-fn can_reach(progress: Progress, meal: Meal, number: Number?) -> Bool {
+pub fn can_reach(progress: Progress, meal: Meal, number: Number?) -> Bool {
   // A menu's talk is slow to make, so that's only done if some of it has been heard.
   script_size = if progress.heard > 0 and number is some(set) { talk_at(meal, set).size } else { 0 }
   progress.is_possible(meal.capacity, script_size)
@@ -271,169 +271,31 @@ pub fn Day.serve_next_meal(edit self) {
   @round = round_for(@meal, @seed, @menu, @seconds_left)
 }
 
-// What's saved of a day. The topics, the verdicts and the points all follow from it.
-pub data Diary {
-  seed: u32,
+// Where a day has got to. Its topics and its talk follow from this.
+pub data Bookmark {
+  menu: Number?,
   meal: Meal,
-  wrung: List<List<Word>>,
-  soaked: List<Word>,
-  seconds_left: SecondsLeft = 3,
-  // The latest helping, if an earlier one of the same meal counts in its place.
-  retry: Retry? = none,
-  menu: Number? = none,
-  // A menu's talk goes on after this many words.
-  heard: Size = 0,
-  // For each meal, whether the helping in `wrung` was made without hints.
-  unaided: [Bool; 5] = [false; 5],
-  // The same, for the helping in `retry` that was outdone.
-  is_outdone_unaided: Bool = false,
-  // The spell in which the first of `soaked` was soaked.
-  begun_in: Spell? = none,
+  progress: Progress,
+  sayings: List<Saying>,
+  helping: Helping,
+  seconds_left: SecondsLeft,
+  seed: u32,
 }
 
-pub Diary is Json
+pub fn Day.at(take bookmark: Bookmark) -> Day {
+  proved require bookmark.is_a_days()
 
-pub type Retry = soaking | outdone(List<Word>)
-pub Retry is Json
-
-pub fn Day.diary(self) -> Diary {
-  retry: Retry? = match @helping {
-    :soaking if @sayings.size > Int(@meal) => :soaking
-    :outdone(said) => :outdone(said.words)
-    else => none
-  }
-
-  var unaided = [false; 5]
-  for i, said in @sayings { unaided[i] = said.is_unaided }
-  Diary {
-    seed: @seed,
-    meal: @meal,
-    wrung: @sayings.map(said => said.words),
-    soaked: @round.sponge.words,
-    seconds_left: @seconds_left,
-    retry,
-    menu: @menu,
-    heard: @round.heard,
-    unaided,
-    is_outdone_unaided: @helping is :outdone(latest) and latest.is_unaided,
-    begun_in: @round.begun_in,
-  }
-}
-
-fn Diary.progress(self) -> Progress {
-  Progress { soaked: @soaked, heard: @heard, begun_in: @begun_in }
-}
-
-fn Diary.could_be_true(self) -> Bool {
-  has_wrung = @wrung.size == Int(@meal) + 1
-  fits_the_meal = match @retry {
-    none => @wrung.size == Int(@meal) or (has_wrung and @soaked.is_empty())
-    some(:soaking) => has_wrung
-    some(:outdone(words)) => has_wrung and @soaked.is_empty() and @could_wring(words, @meal)
-  }
-
-  fits_the_talk = (@menu is none or @menu == @seed) and can_reach(@progress(), @meal, @menu)
-  if not (fits_the_meal and fits_the_talk) { return false }
-  if not @bonuses_have_helpings() { return false }
-  for i, words in @wrung {
-    if not @could_wring(words, Meal.all[i]) { return false }
-  }
-
-  true
-}
-
-fn Diary.bonuses_have_helpings(self) -> Bool {
-  (@retry is some(:outdone(_)) or not @is_outdone_unaided)
-    and Meal.all.all(meal => Int(meal) < @wrung.size or not @unaided[Int(meal)])
-}
-
-// Only a menu's talk can run out before the sponge is full.
-fn Diary.could_wring(self, words: [Word], meal: Meal) -> Bool {
-  words.size == meal.capacity or (words.size < meal.capacity and @menu is not none)
-}
-
-fn saying_at(meal: Meal, seed: u32, words: [Word], is_unaided: Bool) -> Saying {
-  proved require words.size <= meal.capacity
-
-  Saying(words, topic_at(meal, seed), spare: meal.capacity - words.size, is_unaided: is_unaided)
-}
-
-pub fn Day.resumed(diary: Diary) -> Day? {
-  claim match result {
-    some(day) => day.diary() == diary
-    none => not diary.could_be_true()
-  }
-
-  claim if result is some(day) and day.round.talk is :scripted(words) {
-    day.round.air.words_to_come() == words[diary.heard..]
-  }
-
-  if not diary.could_be_true() { return none }
-  Diary { seed, meal, wrung, seconds_left, retry, menu: number, .. } = diary
-  var sayings = List<Saying>()
-  for i, words in wrung {
-    sayings.push(saying_at(Meal.all[i], seed, words, diary.unaided[i]))
-  }
-
-  helping: Helping = match retry {
-    some(:outdone(words)) => :outdone(saying_at(meal, seed, words, diary.is_outdone_unaided))
-    none if wrung.size > Int(meal) => :counts
-    else => :soaking
-  }
-
-  round = round_for(meal, seed, number, seconds_left, diary.progress())
+  Bookmark { menu: number, meal, progress, sayings, helping, seconds_left, seed } = take bookmark
+  round = round_for(meal, seed, number, seconds_left, progress)
   Day { menu: number, meal, round, sayings, helping, seconds_left, seed }
 }
 
-// Resumes a saved day, unless it has a word that isn't one of the game's.
-pub fn Day.opened(diary: Diary) -> Day? {
-  claim if Day.resumed(diary) returns resumed {
-    result == (if resumed is some(day) and day.has_only_real_words() { resumed } else { none })
-  }
-
-  if diary.retry is some(:outdone(words)) and not are_real(words) { return none }
-  if not are_real(diary.soaked) or not diary.wrung.all(words => are_real(words)) { return none }
-  Day.resumed(diary)
-}
-
-fn are_real(words: [Word]) -> Bool {
-  claim result == (every word in words { dictionary.has(word.text) })
-
-  words.all(word => dictionary.has(word.text))
-}
-
-spec fn Day.has_only_real_words(self) -> Bool {
-  are_real(@round.sponge.words)
-    and (every said in @sayings { are_real(said.words) })
-    and (if @saying() is some(said) { are_real(said.words) })
-}
-
-// A reload never adds, loses or reorders a word, changes what a saying earned, or gives a second
-// or a lost bonus back.
-pub proof fn a_day_outlasts_a_reload(day: Day) {
-  claim json.try_decode<Diary>(json.encode(day.diary())) == day.diary()
-  claim if Day.resumed(day.diary()) returns resumed {
-    resumed is some(back)
-      and back.meal == day.meal
-      and back.round.topic == day.round.topic
-      and back.round.sponge == day.round.sponge
-      and back.round.begun_in == day.round.begun_in
-      and back.sayings == day.sayings
-      and back.helping == day.helping
-      and back.seconds_left == day.seconds_left
-      and back.seed == day.seed
-      and back.menu == day.menu
-      and (if day.round.talk is :scripted(words) {
-        back.round.air.words_to_come() == words[day.round.heard..]
-      })
-  }
-
-  if Day.resumed(day.diary()) returns some(back) {
-    prove every i, said in day.sayings { day.diary().unaided[i] == said.is_unaided }
-    prove every i, said in back.sayings { back.diary().unaided[i] == said.is_unaided }
-    prove back.sayings.size == day.sayings.size
-    prove every i, said in day.sayings { back.sayings[i].words == said.words }
-    prove every i, said in day.sayings { back.sayings[i].is_unaided == said.is_unaided }
-    prove every i, said in day.sayings { back.sayings[i] == said }
-  }
+// It has what Day's claims ask for.
+spec fn Bookmark.is_a_days(self) -> Bool {
+  Int(@meal) <= @sayings.size <= Int(@meal) + 1
+    and (@helping == :soaking or (@sayings.size > Int(@meal) and @progress.soaked.is_empty()))
+    and (every i, said in @sayings { is_said_at(said, Meal.all[i], @seed, @menu) })
+    and (if @helping is :outdone(said) { is_said_at(said, @meal, @seed, @menu) })
+    and (@menu is none or @menu == @seed)
+    and can_reach(@progress, @meal, @menu)
 }

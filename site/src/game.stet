@@ -5,7 +5,8 @@ import storage
 import widgets/dialog
 import widgets/toasts
 import ./choices
-import ./day { Day, Diary }
+import ./day { Day }
+import ./diary { Diary }
 import ./keepsakes
 import ./menu
 import ./saying { Saying }
@@ -43,7 +44,7 @@ pub live passing = @today.round.air.passing()
 
 fn new_day() -> Day { Day(u32(Random.below(1 << 32))) }
 
-fn saved_day() -> Day? { Day.opened(try @diary.value) }
+fn saved_day() -> Day? { (try @diary.value).checked_day() }
 
 // This goes past the slots, since a tab that was asleep hasn't heard what others saved.
 fn stored_now() -> (Text?, Text?) {
@@ -57,7 +58,7 @@ fn has_another_tab_saved() -> Bool {
 
 // This is called whenever a word is soaked, or a helping begins or is wrung.
 fn save_day() {
-  @diary.set(@today.diary())
+  @diary.set(Diary.of(@today))
   if @diary.has_failed { return }
   @saves.change(it => it = it +% 1)
   @last_seen = stored_now()

@@ -10,7 +10,7 @@
 //   Pip: why does the sock smell like glitter
 import json
 import test_tabs { BrowserTab, css, open_blank_tab, open_tab, role, wait }
-import ./day { Diary }
+import ./diary { Diary }
 
 pub data Extent { width: Int, height: Int }
 

@@ -1,7 +1,7 @@
 // What a reload or a later visit brings back, in one tab. tabs.tests has the tests with several.
 import json
 import test_tabs { css, wait }
-import ./day { Diary }
+import ./diary { Diary }
 import ./family { Speaker }
 import ./helpers { said_by }
 import ./player {
@@ -119,7 +119,7 @@ fn saved_with_a_word_in(place: Str) -> Text {
     wrung: [counting],
     soaked: said_by(:gran, if place == "sponge" { "Gran sneezed" } else { "" }),
     seconds_left: 2,
-    retry: if place == "outdone" { :outdone(said_by(:gran, marked)) } else { :soaking },
+    retry: if place == "outdone" { :outdone(said_by(:gran, marked)) } else { :unfinished },
   })
 }
 
@@ -202,7 +202,7 @@ test "an ordinary day's talk follows from its seed, the words soaked and the sec
   var diary = Diary { seed: 7, meal: :breakfast, wrung: [], soaked: said_by(:gran, soaked) }
   if is_seconds {
     wrung = [said_by(:gran, "Gran knows who sneezed loudly")]
-    diary = Diary { ..diary, wrung, seconds_left: 2, retry: :soaking }
+    diary = Diary { ..diary, wrung, seconds_left: 2, retry: :unfinished }
   }
 
   tab = open_game(diary: diary)

@@ -1,6 +1,6 @@
 // Taking seconds on the page.
 import test_tabs { css, wait }
-import ./day { Diary }
+import ./diary { Diary }
 import ./player { absorbed, open_game, pinned, scores, soak_anything, splice, standing }
 import ./staging { fill_with, load_diary }
 

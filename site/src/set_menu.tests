@@ -2,7 +2,8 @@
 import clock { FakeClock }
 import test_tabs { BrowserTab, css, open_blank_tab, wait }
 import time
-import ./day { Day, Diary, Meal }
+import ./day { Day, Meal }
+import ./diary { Diary }
 import ./family { Speaker, Word }
 import ./helpers { said_by, said_in_turn }
 import ./player {

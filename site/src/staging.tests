@@ -1,7 +1,8 @@
 // Sets a page test's scene by way of the saved day, where playing up to it would take too long.
 import json
 import test_tabs { BrowserTab, wait }
-import ./day { Day, Diary, Meal }
+import ./day { Meal }
+import ./diary { Diary }
 import ./family { Word }
 import ./helpers { said_by }
 import ./player { splice }
@@ -23,7 +24,7 @@ pub fn start_of(meal: Meal) -> Diary {
 // The same menu's day, with these words in the sponge and one word of talk to come.
 pub fn near_the_end(diary: Diary, soaked: [Word]) -> Diary {
   talk =
-    Day.resumed(Diary { ..diary, soaked, heard: 0 })?.round.air.bubbles else panic("it's a day")
+    Diary { ..diary, soaked, heard: 0 }.checked_day()?.round.air.bubbles else panic("it's a day")
   Diary { ..diary, soaked, heard: talk.size - 1 }
 }
 
@@ -39,7 +40,7 @@ pub fn run_out(tab: BrowserTab, diary: Diary, soaked: [Word]) {
 pub fn fill_with(tab: BrowserTab, text: Str) {
   (opening, some(last)) = text.cut_last(' ') else panic("there are several words")
   var diary = Diary { ..saved_diary(tab), soaked: said_by(:gran, opening) }
-  var day = Day.resumed(diary) else panic("it's a day")
+  var day = diary.checked_day() else panic("it's a day")
   while day.round.air.passing()?.word.text != last { day.advance(50, false) }
   diary.soaked = said_by(day.round.air.passing()?.word.speaker else panic("it's passing"), opening)
   load_diary(tab, diary)

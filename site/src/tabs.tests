@@ -2,7 +2,7 @@
 import json
 import random
 import test_tabs { BrowserTab, css, open_tab, wait }
-import ./day { Day, Diary }
+import ./diary { Diary }
 import ./helpers { said_by }
 import ./player {
   absorbed, follow_the_stars, hold_for_a_word, is_asking, is_wrung, offers_bonus, open_game, pinned,
@@ -147,7 +147,7 @@ fn day_shown(tab: BrowserTab) -> (Text, List<Text>, Bool) {
 }
 
 fn day_saved(tab: BrowserTab) -> (Text, List<Text>, Bool) {
-  day = Day.resumed(saved_diary(tab)) else panic("it's a day")
+  day = saved_diary(tab).checked_day() else panic("it's a day")
   words = day.saying()?.words else day.round.sponge.words
   (day.meal.title, words.map(word => word.text), day.saying() is not none)
 }

@@ -1,7 +1,8 @@
 // Where things are in the window. These all run in Chromium.
 import json
 import test_tabs { BoundingBox, BrowserTab, css, wait }
-import ./day { Day, Diary, Meal }
+import ./day { Meal }
+import ./diary { Diary }
 import ./family { Speaker, Word }
 import ./helpers { said_by, said_in_turn }
 import ./menu { Number }
@@ -92,7 +93,7 @@ test "in any window, nothing that happens in a helping moves the buttons or shor
   set_time_limit(5m)
   number: Number = 99_999_999
   start = Diary { ..start_of(:midnight), seed: number, menu: number }
-  talk = Day.resumed(start)?.round.air.bubbles else panic("it's a day")
+  talk = start.checked_day()?.round.air.bubbles else panic("it's a day")
   windows = any_window()
   tab = open_game(window: windows[0], diary: start, has_hints: false)
   tab.press("p")
@@ -342,7 +343,7 @@ test "a new day starts in view, though its scoreboard is shorter than the last o
   window = Extent { width, height }
   tab = open_game(window: window, diary: Diary {
     ..richest_day(:midnight),
-    retry: :soaking,
+    retry: :unfinished,
     seconds_left: 2,
   })
 
