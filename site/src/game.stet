@@ -1,30 +1,20 @@
 // The state of the game that's being played.
 import locale
 import router
-import storage
 import widgets/dialog
 import widgets/toasts
 import ./choices
 import ./day { Day }
-import ./diary { Diary }
 import ./keepsakes
 import ./menu
+import ./saves
 import ./saying { Saying }
 import ./sounds
 
 // Several keys and fingers can hold the button at once, and it's down until they've all let go.
 pub type Grip = keyboard(Text) | pointer(Int) | assisted
 
-// Every tab writes here, but only takes its day from it as it opens, so no tab disturbs another's.
-live diary = storage.slot<Diary?>("day", none)
-
-// Two tabs can save the very same day, as when a menu is begun again, so the saves are counted too.
-live saves = storage.slot("day-saves", u32(0), shows_notice: false)
-
-// What was stored when this tab last saved or opened its day.
-var last_seen = stored_now()
-
-pub var today = saved_day() else new_day()
+pub var today = saves.saved_day() else new_day()
 pub var is_wringing = false
 pub var is_reviewing = false
 pub var is_paused = not @today.round.sponge.words.is_empty()
@@ -44,28 +34,8 @@ pub live passing = @today.round.air.passing()
 
 fn new_day() -> Day { Day(u32(Random.below(1 << 32))) }
 
-fn saved_day() -> Day? { (try @diary.value).checked_day() }
-
-// This goes past the slots, since a tab that was asleep hasn't heard what others saved.
-fn stored_now() -> (Text?, Text?) {
-  (Storage.get(:local, "day"), Storage.get(:local, "day-saves"))
-}
-
-fn has_another_tab_saved() -> Bool {
-  stored = stored_now()
-  stored.0 is not none and stored != @last_seen
-}
-
-// This is called whenever a word is soaked, or a helping begins or is wrung.
-fn save_day() {
-  @diary.set(Diary.of(@today))
-  if @diary.has_failed { return }
-  @saves.change(it => it = it +% 1)
-  @last_seen = stored_now()
-}
-
 task save_first_day {
-  if saved_day() is none { save_day() }
+  if saves.saved_day() is none { saves.save(@today) }
 }
 
 task follow_link {
@@ -137,12 +107,17 @@ fn allowed(distance: Size) -> Size {
 fn advance(distance: Size) {
   words_before = @sponge.words.size
   @today.advance(distance, @is_holding, choices.spell)
-  if @sponge.words.size > words_before { sounds.gulp(@sponge.words.size) }
-  has_soaked = (@wrung?.words.size else @sponge.words.size) > words_before
 
-  // Talk runs out by itself, even in a tab that nobody is playing.
-  if has_soaked or (@wrung is not none and not has_another_tab_saved()) { save_day() }
-  if @wrung is some(said) { wring(said) }
+  // Once the sponge has been wrung, its words are in the saying.
+  has_soaked = (@wrung?.words.size else @sponge.words.size) > words_before
+  if @wrung is some(said) {
+    // With no word soaked, the talk has run out by itself, perhaps in a tab that's idle.
+    if has_soaked { saves.save(@today) } else { saves.save_unless_another_tab_has(@today) }
+    wring(said)
+  } else if has_soaked {
+    sounds.gulp(@sponge.words.size)
+    saves.save(@today)
+  }
 }
 
 action wring(said: Saying) {
@@ -165,14 +140,14 @@ pub fn move_on() {
     @is_reviewing = true
   } else {
     @today.serve_next_meal()
-    save_day()
+    saves.save(@today)
   }
 }
 
 pub fn take_seconds() {
   if @is_wringing { return }
   @today.serve_seconds()
-  save_day()
+  saves.save(@today)
 }
 
 pub fn close_review() { @is_reviewing = false }
@@ -192,7 +167,7 @@ pub action start_day(number: menu.Number?) {
     @is_paused = false
     @waved_past = none
     @today = if number is some(set) { Day.of_menu(set) } else { new_day() }
-    save_day()
+    saves.save(@today)
     show_talk_and_button()
   }
 
