@@ -8,6 +8,7 @@ import ./diary { Diary }
 import ./fridge { Fridge }
 import ./fridge_view { FridgeDoor }
 import ./game
+import ./grips
 import ./help_view { Help }
 import ./keepsakes
 import ./listening_view { Listening }
@@ -33,39 +34,6 @@ const commands = [
 
 var listener = shortcuts.Listener()
 
-// Space presses a button that someone has tabbed to. After a click on one, it goes on soaking.
-var was_focus_clicked = false
-
-// The window was left with the focus on a button, which will get it again when the player returns.
-var will_focus_return = false
-
-fn is_on_a_button() -> Bool {
-  Window.find("button:not(#soak)", "id").any(((_, has_focus)) => has_focus)
-}
-
-fn has_tabbed_to_a_button() -> Bool { not @was_focus_clicked and is_on_a_button() }
-
-fn note_focus() {
-  if not @will_focus_return { @was_focus_clicked = false }
-  @will_focus_return = false
-}
-
-// The focus can move just after a click: a finger's does, and a toast hands it back as it goes.
-action note_click() {
-  restart if running
-
-  @was_focus_clicked = true
-  await sleep(100ms)
-  @was_focus_clicked = true
-}
-
-task note_leaving {
-  loop {
-    await Window.wait_for(["blur"])
-    @will_focus_return = is_on_a_button()
-  }
-}
-
 fn press_key(event: KeyEvent) {
   if event.key == " " { return press_space(event) }
   if event.repeat { return }
@@ -78,7 +46,7 @@ fn press_key(event: KeyEvent) {
 }
 
 fn press_space(event: KeyEvent) {
-  if has_tabbed_to_a_button() { return }
+  if grips.has_tabbed_to_a_button() { return }
   event.prevent_default()
   if not event.repeat { game.hold(:keyboard(event.key)) }
 }
@@ -87,13 +55,13 @@ view Page() {
   <main
     class="game light"
     on.keydown={press_key(event)}
-    on.keyup={game.release(:keyboard(event.key))}
-    on.focusin={note_focus()}
+    on.keyup={grips.release(:keyboard(event.key))}
+    on.focusin={grips.note_focus()}
     on.pointerup={
-      note_click()
-      game.release(:pointer(event.id))
+      grips.note_click()
+      grips.release(:pointer(event.id))
     }
-    on.pointercancel={game.release(:pointer(event.id))}
+    on.pointercancel={grips.release(:pointer(event.id))}
   >
     <header>
       <h1>"The Eavesdropping Sponge"</h1>

@@ -5,21 +5,18 @@ import widgets/dialog
 import widgets/toasts
 import ./choices
 import ./day { Day }
+import ./grips { Grip }
 import ./keepsakes
 import ./menu
 import ./saves
 import ./saying { Saying }
 import ./sounds
 
-// Several keys and fingers can hold the button at once, and it's down until they've all let go.
-pub type Grip = keyboard(Text) | pointer(Int) | assisted
-
 pub var today = saves.saved_day() else new_day()
 pub var is_wringing = false
 pub var is_reviewing = false
 pub var is_paused = not @today.round.sponge.words.is_empty()
 pub var is_reading_help = false
-var grips: List<Grip> = []
 
 // Going word by word, this is where the word starts that the player has let past.
 var waved_past: Int? = none
@@ -27,7 +24,6 @@ var waved_past: Int? = none
 // The talk moves in whole units, and this is the part of one that's left over.
 pub var spare_distance = 0.0
 
-pub live is_holding = not @grips.is_empty()
 pub live sponge = @today.round.sponge
 pub live wrung = @today.saying()
 pub live passing = @today.round.air.passing()
@@ -54,21 +50,18 @@ task follow_link {
 }
 
 pub fn hold(grip: Grip) {
-  if @wrung is not none or @grips.has(grip) { return }
-  @grips.push(grip)
+  if @wrung is not none or not grips.press(grip) { return }
   @is_paused = false
 
   // A tap can be over before the next frame, and it still takes the word that's passing.
   advance(0)
 }
 
-pub fn release(grip: Grip) { @grips.retain(other => other != grip) }
-
 pub fn toggle_pause() { @is_paused = not @is_paused }
 
 pub fn open_help() {
   @is_reading_help = true
-  @grips = []
+  grips.release_all()
 }
 
 pub fn close_help() {
@@ -106,7 +99,7 @@ fn allowed(distance: Size) -> Size {
 
 fn advance(distance: Size) {
   words_before = @sponge.words.size
-  @today.advance(distance, @is_holding, choices.spell)
+  @today.advance(distance, grips.is_holding, choices.spell)
 
   // Once the sponge has been wrung, its words are in the saying.
   has_soaked = (@wrung?.words.size else @sponge.words.size) > words_before
@@ -123,7 +116,7 @@ fn advance(distance: Size) {
 action wring(said: Saying) {
   skip if running
 
-  @grips = []
+  grips.release_all()
   @waved_past = none
   keepsakes.offer(said)
   keepsakes.record_day(@today.points())
@@ -161,7 +154,7 @@ pub fn start_todays_menu() {
 pub action start_day(number: menu.Number?) {
   skip if running
 
-  @grips = []
+  grips.release_all()
   if not @today.is_under_way() or await agrees_to_give_up(number) {
     @is_reviewing = false
     @is_paused = false
@@ -200,13 +193,5 @@ task drift {
     // The spare part is drawn too, so there's none if the talk can't go on to the next unit.
     @spare_distance = if allowed(whole + 1) > whole { distance - distance.floor() } else { 0.0 }
     advance(allowed(whole))
-  }
-}
-
-// A key that's let go in another window is never reported.
-task let_go_on_leaving {
-  loop {
-    await Window.wait_for(["blur"])
-    @grips = []
   }
 }

@@ -2,6 +2,7 @@
 import ./choices
 import ./family { Word }
 import ./game
+import ./grips
 import ./hints
 import ./score
 
@@ -102,14 +103,14 @@ view SoakButton() {
   // Assistive tools send a click with no press before it.
   fn tap() {
     game.hold(:assisted)
-    game.release(:assisted)
+    grips.release(:assisted)
   }
 
   <button
     id="soak"
     class="soak"
     autofocus
-    aria-pressed={game.is_holding}
+    aria-pressed={grips.is_holding}
     on.pointerdown={if event.button == 0 { game.hold(:pointer(event.id)) }}
     on.pointermove={}
     on.keydown.enter.prevent={if not event.repeat { game.hold(:keyboard(event.key)) }}

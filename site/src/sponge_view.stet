@@ -1,6 +1,7 @@
 // The sponge itself. The origin is the middle of its underside.
 import ./family { Word }
 import ./game
+import ./grips
 
 type Mood = listening | soaking | wringing | proud | sheepish
 
@@ -12,7 +13,7 @@ const pores = [
 ]
 
 live mood: Mood = match game.wrung?.outcome {
-  none => if game.is_holding { :soaking } else { :listening }
+  none => if grips.is_holding { :soaking } else { :listening }
   some(_) if game.is_wringing => :wringing
   some(:sense(_, _)) => :proud
   some(:muddle(_, _)) => :sheepish

@@ -2,6 +2,7 @@
 import ./air { Bubble }
 import ./choices
 import ./game
+import ./grips
 import ./hints
 
 pub view Stream() {
@@ -10,7 +11,7 @@ pub view Stream() {
 
   <path
     class="funnel"
-    class.open={game.is_holding}
+    class.open={grips.is_holding}
     d="M-62-44Q0-70 62-44Q14 90 24 220H-24Q-14 90-62-44"
   />
   <path class="earshot" d="M0-66V220"/>
