@@ -8,6 +8,7 @@ import ./day { Day }
 import ./grips { Grip }
 import ./keepsakes
 import ./menu
+import ./pacing
 import ./saves
 import ./saying { Saying }
 import ./sounds
@@ -17,12 +18,6 @@ pub var is_wringing = false
 pub var is_reviewing = false
 pub var is_paused = not @today.round.sponge.words.is_empty()
 pub var is_reading_help = false
-
-// Going word by word, this is where the word starts that the player has let past.
-var waved_past: Int? = none
-
-// The talk moves in whole units, and this is the part of one that's left over.
-pub var spare_distance = 0.0
 
 pub live sponge = @today.round.sponge
 pub live wrung = @today.saying()
@@ -86,15 +81,7 @@ pub fn show_talk_and_button() {
 pub fn let_word_pass() {
   if choices.pace != :word_by_word { return }
   @is_paused = false
-  @waved_past = @passing?.start
-}
-
-// Going word by word, the talk stops with the middle of each word over the sponge.
-fn allowed(distance: Size) -> Size {
-  bubble = @passing else return distance
-  if choices.pace != :word_by_word or @waved_past == bubble.start { return distance }
-  middle = (bubble.start + bubble.end) / 2
-  (middle - @today.round.air.position).clamp(0, distance)
+  pacing.wave_past(@passing)
 }
 
 fn advance(distance: Size) {
@@ -117,7 +104,7 @@ action wring(said: Saying) {
   skip if running
 
   grips.release_all()
-  @waved_past = none
+  pacing.forget_wave()
   keepsakes.offer(said)
   keepsakes.record_day(@today.points())
   sounds.wring(said)
@@ -158,7 +145,7 @@ pub action start_day(number: menu.Number?) {
   if not @today.is_under_way() or await agrees_to_give_up(number) {
     @is_reviewing = false
     @is_paused = false
-    @waved_past = none
+    pacing.forget_wave()
     @today = if number is some(set) { Day.of_menu(set) } else { new_day() }
     saves.save(@today)
     show_talk_and_button()
@@ -183,15 +170,7 @@ task drift {
   var last_frame = await Window.next_frame()
   loop {
     now = await Window.next_frame()
-
-    // After a stall, the talk goes on from where it was, so that no word passes unseen.
-    seconds = min(now - last_frame, 100.0) / 1000.0
+    advance(pacing.distance_for_frame(now - last_frame, @today.round.air.position, @passing))
     last_frame = now
-    distance = @spare_distance + choices.pace.units_per_second * seconds
-    whole = distance.floor().to_int() else panic("a frame's distance is small")
-
-    // The spare part is drawn too, so there's none if the talk can't go on to the next unit.
-    @spare_distance = if allowed(whole + 1) > whole { distance - distance.floor() } else { 0.0 }
-    advance(allowed(whole))
   }
 }

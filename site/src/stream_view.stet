@@ -4,9 +4,10 @@ import ./choices
 import ./game
 import ./grips
 import ./hints
+import ./pacing
 
 pub view Stream() {
-  live position = F64(game.today.round.air.position) + game.spare_distance
+  live position = F64(game.today.round.air.position) + pacing.spare_distance
   live passing = game.passing?.start
 
   <path
