@@ -4,12 +4,14 @@ import widgets/toasts
 import widgets/tooltips
 import ./day { Day }
 import ./day_view { DayReview, MenuBar, Scoreboard }
+import ./dialogs
 import ./diary { Diary }
 import ./fridge { Fridge }
 import ./fridge_view { FridgeDoor }
 import ./game
 import ./grips
 import ./help_view { Help }
+import ./in_view
 import ./keepsakes
 import ./listening_view { Listening }
 import ./stage_view { Stage }
@@ -40,7 +42,7 @@ fn press_key(event: KeyEvent) {
   match @listener.press(event, commands) {
     some(:pause) if game.wrung is none => game.toggle_pause()
     some(:let_pass) if game.wrung is none => game.let_word_pass()
-    some(:help) => game.open_help()
+    some(:help) => dialogs.open_help()
     else => {}
   }
 }
@@ -49,6 +51,11 @@ fn press_space(event: KeyEvent) {
   if grips.has_tabbed_to_a_button() { return }
   event.prevent_default()
   if not event.repeat { game.hold(:keyboard(event.key)) }
+}
+
+fn close_help() {
+  dialogs.close_help()
+  in_view.return_to_play(game.wrung is not none)
 }
 
 view Page() {
@@ -76,9 +83,9 @@ view Page() {
       </div>
       <FridgeDoor/>
     </div>
-    if game.is_reviewing { <DayReview/> }
-    if game.is_reading_help {
-      <Help on.close={game.close_help()}><shortcuts.Sheet commands={commands}/></Help>
+    if dialogs.is_reviewing { <DayReview/> }
+    if dialogs.is_reading_help {
+      <Help on.close={close_help()}><shortcuts.Sheet commands={commands}/></Help>
     }
     <dialog.ConfirmDialog/>
     <toasts.ToastList/>

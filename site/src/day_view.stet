@@ -1,10 +1,11 @@
 // How the day is going, and how it went.
-import browser
 import widgets/dialog
 import ./copying
 import ./day { Meal }
+import ./dialogs
 import ./game
 import ./keepsakes
+import ./links
 import ./menu { Number }
 
 pub view Scoreboard() {
@@ -56,14 +57,14 @@ fn copy_result(number: Number) {
   }
 
   lines.push("Total: {game.today.points().with_commas()}")
-  lines.push("{window.location.origin}{window.location.pathname}?menu={number}")
+  lines.push(links.link_to(number))
   copying.copy_text(lines.join("\n"))
 }
 
 pub view DayReview() {
   live points = game.today.points()
 
-  <dialog.Dialog class="review" aria-labelledby="review-title" on.close={game.close_review()}>
+  <dialog.Dialog class="review" aria-labelledby="review-title" on.close={dialogs.close_review()}>
     <h2 id="review-title" tabindex="-1" autofocus>"Overheard today"</h2>
     <ol>
       for i, said in game.today.sayings key i {
@@ -85,7 +86,7 @@ pub view DayReview() {
       if @points > 0 and @points == keepsakes.best_day {
         <span class="badge success">"Your best day yet"</span>
       }
-      <button on.click={game.close_review()}>"Close"</button>
+      <button on.click={dialogs.close_review()}>"Close"</button>
       <button class="primary" on.click={game.start_day(none)}>"Start a new day"</button>
     </footer>
   </dialog.Dialog>

@@ -1,11 +1,10 @@
-// The state of the game that's being played.
+// The day that this tab is playing, and each move that the player or the talk makes in it.
 import locale
-import router
-import widgets/dialog
-import widgets/toasts
 import ./choices
 import ./day { Day }
+import ./dialogs
 import ./grips { Grip }
+import ./in_view
 import ./keepsakes
 import ./menu
 import ./pacing
@@ -15,9 +14,7 @@ import ./sounds
 
 pub var today = saves.saved_day() else new_day()
 pub var is_wringing = false
-pub var is_reviewing = false
 pub var is_paused = not @today.round.sponge.words.is_empty()
-pub var is_reading_help = false
 
 pub live sponge = @today.round.sponge
 pub live wrung = @today.saying()
@@ -29,21 +26,6 @@ task save_first_day {
   if saves.saved_day() is none { saves.save(@today) }
 }
 
-task follow_link {
-  text = router.query("menu") else return
-
-  // This leaves a reload nothing to act on.
-  router.replace("/")
-  match menu.number_in(text) {
-    none => toasts.show(
-      "That link has no such menu. Menus are numbered from 1 to 99999999.",
-      kind: :error,
-      duration: 10s,
-    )
-    some(number) => if @today.menu != number { start_day(number) }
-  }
-}
-
 pub fn hold(grip: Grip) {
   if @wrung is not none or not grips.press(grip) { return }
   @is_paused = false
@@ -53,30 +35,6 @@ pub fn hold(grip: Grip) {
 }
 
 pub fn toggle_pause() { @is_paused = not @is_paused }
-
-pub fn open_help() {
-  @is_reading_help = true
-  grips.release_all()
-}
-
-pub fn close_help() {
-  @is_reading_help = false
-  return_to_play()
-}
-
-// The focus would go back to the button that opened a dialog, where Space would open it again.
-fn return_to_play() {
-  Window.focus(if @wrung is none { "soak" } else { "verdict" })
-}
-
-// On a phone, the page may have been scrolled down to the end of a long verdict.
-pub fn show_talk_and_button() {
-  Window.scroll("html", 0, 0)
-  Window.scroll_into_view("brief")
-
-  // The brief asks for room below it too, which it can't have at the cost of the talk.
-  Window.scroll_into_view("stage")
-}
 
 pub fn let_word_pass() {
   if choices.pace != :word_by_word { return }
@@ -117,7 +75,7 @@ action wring(said: Saying) {
 pub fn move_on() {
   if @wrung is none or @is_wringing { return }
   if @today.next_meal() is none {
-    @is_reviewing = true
+    dialogs.open_review()
   } else {
     @today.serve_next_meal()
     saves.save(@today)
@@ -130,8 +88,6 @@ pub fn take_seconds() {
   saves.save(@today)
 }
 
-pub fn close_review() { @is_reviewing = false }
-
 pub fn start_todays_menu() {
   date = locale.local_date(Clock.now()) else panic("the browser knows its own zone")
   start_day(menu.number_on(date) else panic("the year has at most four digits"))
@@ -142,30 +98,23 @@ pub action start_day(number: menu.Number?) {
   skip if running
 
   grips.release_all()
-  if not @today.is_under_way() or await agrees_to_give_up(number) {
-    @is_reviewing = false
+  if not @today.is_under_way() or await dialogs.agrees_to_give_up(number) {
+    dialogs.close_review()
     @is_paused = false
     pacing.forget_wave()
     @today = if number is some(set) { Day.of_menu(set) } else { new_day() }
     saves.save(@today)
-    show_talk_and_button()
+    in_view.show_talk_and_button()
   }
 
-  return_to_play()
-}
-
-fn agrees_to_give_up(number: menu.Number?) -> Bool {
-  await dialog.confirm(
-    "Give up on today?",
-    detail: "Today's words and points will be lost. The fridge and your best day stay.",
-    accept: if number is some(set) { "Start menu {set}" } else { "Start a new day" },
-    decline: "Keep playing",
-    is_destructive: true,
-  )
+  in_view.return_to_play(@wrung is not none)
 }
 
 task drift {
-  run while @wrung is none and not @is_paused and not @is_reading_help and not start_day.running
+  run while @wrung is none
+    and not @is_paused
+    and not dialogs.is_reading_help
+    and not start_day.running
 
   var last_frame = await Window.next_frame()
   loop {

@@ -4,13 +4,14 @@ import ./family { Word }
 import ./game
 import ./grips
 import ./hints
+import ./in_view
 import ./score
 
 pub view Listening() {
   task begin_in_view {
     // A page that has just loaded doesn't scroll until it has been drawn.
     _ = await Window.next_frame()
-    game.show_talk_and_button()
+    in_view.show_talk_and_button()
   }
 
   <section class="panel listening" aria-label="In the sponge">

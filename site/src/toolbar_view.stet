@@ -1,7 +1,7 @@
 // The settings, at the top of the page.
 import icons { Icon }
 import ./choices { Pace }
-import ./game
+import ./dialogs
 
 pub view Toolbar() {
   <div class="toolbar">
@@ -34,7 +34,7 @@ pub view Toolbar() {
       class="ghost icon"
       aria-label="How to play"
       data-tip="How to play"
-      on.click={game.open_help()}
+      on.click={dialogs.open_help()}
     >
       <Icon name={icons.book_open}/>
     </button>
