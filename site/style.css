@@ -4,6 +4,7 @@
 @import "./styles/kitchen.css";
 @import "./styles/sponge.css";
 @import "./styles/panel.css";
+@import "./styles/in_view.css";
 @import "./styles/verdict.css";
 @import "./styles/fridge.css";
 @import "./styles/day.css";

@@ -5,8 +5,9 @@ pub fn return_to_play(is_wrung: Bool) {
   Window.focus(if is_wrung { "verdict" } else { "soak" })
 }
 
-// On a phone, the page may have been scrolled down to the end of a long verdict.
+// Scrolls to the start of a helping. styles/in_view.css says how this and the sizes work together.
 pub fn show_talk_and_button() {
+  // On a phone, the page may have been scrolled down to the end of a long verdict.
   Window.scroll("html", 0, 0)
   Window.scroll_into_view("brief")
 

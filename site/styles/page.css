@@ -22,8 +22,6 @@ html { overflow-y: scroll }
 html, body { background: #f6ecd8 }
 
 .game {
-  /* The width follows the window's height too, which keeps the button in view under the picture. */
-  max-width: clamp(60rem, 240vh - 33rem, 100rem);
   margin: 0 auto;
   padding: 0.75rem 1.25rem 1.25rem;
   background: none;

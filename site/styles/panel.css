@@ -22,8 +22,6 @@
   gap: 0.4rem 1rem;
   align-items: center;
   justify-content: space-between;
-  /* If there's room, a helping starts with the sponge's words and the advice in view too. */
-  scroll-margin-bottom: 10.5rem;
 }
 
 #brief p { font-size: 0.95rem; line-height: 1.3 }
@@ -83,14 +81,13 @@
   .panel { padding: 0.8rem }
   .panel footer { flex-direction: column; align-items: stretch }
   .panel.listening { gap: 0.25rem; padding-top: 0.4rem }
-  #brief { flex-direction: column; align-items: stretch; scroll-margin-bottom: 0.6rem }
+  #brief { flex-direction: column; align-items: stretch }
   #brief p, .prompts { font-size: 0.9rem; line-height: 1.1875rem }
   .prompts { min-height: 3lh }
   .soak { flex: 1; min-width: 0; padding-inline: 0 }
 }
 
 @media (max-height: 480px) {
-  #brief { scroll-margin-bottom: 0.6rem }
   #brief p .wide-only { display: none }
 }
 
