@@ -15,8 +15,8 @@ pub data Bubble {
   key start: Int,
   end: Int,
   begins_remark: Bool,
-  // The talk goes on from this word after a reload, perhaps in the middle of a remark.
-  resumes_talk: Bool = false,
+  // It's the first of a menu's words to be in the air, which after a reload may be in mid-remark.
+  begins_talk: Bool = false,
   // Where the sponge was when it took this word, if it has.
   soaked_at: Int? = none,
 }
@@ -55,7 +55,7 @@ fn Air.skip(edit self, count: Size) {
 
   @bubbles.remove_range(0, count)
   if @bubbles.is_empty() { return }
-  @bubbles[0].resumes_talk = true
+  @bubbles[0].begins_talk = true
   @position = @bubbles[0].start - first_word_at
 }
 

@@ -29,7 +29,7 @@ pub spec fn are_the_readings(readings: [Reading], parts: [Part], words: [Text]) 
     })
 }
 
-pub type Verdict = accepted(List<Reading>) | rejected(at: Size) | unfinished
+pub type Judgment = accepted(List<Reading>) | rejected(at: Size) | unfinished
 
 // After this word, no way of filling the sponge gave a sentence. After each earlier word, some did.
 pub spec fn is_first_dead_end(words: [Text], capacity: Int, at: Size) -> Bool {
@@ -44,7 +44,7 @@ pub spec fn all_fitted(words: [Text], capacity: Int) -> Bool {
 }
 
 // Judges the words of a sponge that has `spare` places still empty.
-pub fn judge(words: [Text], spare: Size = 0) -> Verdict {
+pub fn judge(words: [Text], spare: Size = 0) -> Judgment {
   require words.size + spare > 0
 
   // Whatever fits the grammar is accepted, and nothing else is.

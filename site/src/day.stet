@@ -121,7 +121,7 @@ fn script_at(meal: Meal, number: Number) -> menu.Script {
   menu.script_for(number, meal, topic_at(meal, number))
 }
 
-fn talk_at(meal: Meal, number: Number) -> List<Word> { menu.words_of(script_at(meal, number)) }
+fn talk_at(meal: Meal, number: Number) -> List<Word> { menu.talk_in(script_at(meal, number)) }
 
 fn round_for(
   meal: Meal,

@@ -1,10 +1,10 @@
 // The panel under the picture while the sponge listens: what it holds, and the button.
 import ./choices
-import ./family { Word }
 import ./game
 import ./grips
 import ./hints
 import ./in_view
+import ./place_view { Place }
 import ./score
 
 pub view Listening() {
@@ -84,18 +84,6 @@ view Advice() {
       "Next, listen for {@ideas[..min(3, @ideas.size)].join(", or ")}."
     }
   </p>
-}
-
-// One place in the sponge. A word is labeled with its speaker wherever the speaker changes.
-pub view Place(words: [Word], at: Int) {
-  if words.get(at) is some(word) {
-    if words.get(at - 1)?.speaker != word.speaker {
-      <small class="who by-{word.speaker.name}">{word.speaker.title}</small>
-    }
-    <span class="word by-{word.speaker.name}">{word.text}</span>
-  } else {
-    <span class="blank"></span>
-  }
 }
 
 // The page as a whole hears Space, and hears each key and pointer let go. Listening for moves makes

@@ -23,7 +23,7 @@ pub type Script = List<List<Word>>
 
 pub spec fn spoken(script: [List<Word>]) -> [Word] { script.flat_map(remark => remark) }
 
-pub fn words_of(script: [List<Word>]) -> List<Word> {
+pub fn talk_in(script: [List<Word>]) -> List<Word> {
   claim result == spoken(script)
 
   script.flat_map(remark => remark)
@@ -38,7 +38,7 @@ pub fn script_for(number: Number, meal: Meal, topic: Str) -> Script {
   var rng = random.stream(number, Int(meal))
   loop {
     script = draft(meal.turns_each, topic, edit rng)
-    talk = words_of(script)
+    talk = talk_in(script)
     if talk.any(word => word.text == topic) and stars_fill(talk, meal.capacity) { return script }
   }
 }

@@ -8,7 +8,7 @@ fn expect_a_fair_meal(number: Number, meal: Meal) {
     expect script.count(remark => remark.all(word => word.speaker == speaker)) == script.size / 5
   }
 
-  talk = texts(words_of(script))
+  talk = texts(talk_in(script))
   expect talk.has("kettle")
 
   var soaked = List<Text>()

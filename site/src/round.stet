@@ -82,7 +82,7 @@ pub fn Round.of_script(
 
   Progress { soaked, heard, begun_in } = progress
   air = Air.of_script(script, heard)
-  talk = Talk.scripted(menu.words_of(script))
+  talk = Talk.scripted(menu.talk_in(script))
   Round { topic, sponge: holding(soaked, capacity), air, talk, heard, begun_in }
 }
 

@@ -20,7 +20,7 @@ pub view Stream() {
     x = F64(bubble.start) - @position
     <g class="by-{bubble.word.speaker.name}">
       <g transform="translate({x.to_fixed(1)} {bob(x).to_fixed(1)})">
-        if bubble.begins_remark or bubble.resumes_talk {
+        if bubble.begins_remark or bubble.begins_talk {
           <text class="name-tag" x="10" y="-35">{bubble.word.speaker.title}</text>
         }
         if bubble.soaked_at is none {

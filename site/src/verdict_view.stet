@@ -1,8 +1,8 @@
 // The panel under the picture once the sponge has been wrung.
 import ./game
 import ./keepsakes
-import ./listening_view { Place }
 import ./outline { Clause }
+import ./place_view { Place }
 import ./saying { Saying, Trouble }
 import ./score { Score }
 
