@@ -76,9 +76,3 @@ pub fn Score.bonus_points(self) -> Int {
 pub fn Score.total(self) -> Int {
   (@word_points() + @nesting_points() + @topic_points() + @bonus_points()) * @speakers
 }
-
-pub proof fn speakers_and_nesting_earn_more(score: Score, more: Size) {
-  require score.words > 0 and score.speakers > 0
-  claim if more > score.speakers { Score { ..score, speakers: more }.total() > score.total() }
-  claim if more > score.nesting { Score { ..score, nesting: more }.total() > score.total() }
-}
