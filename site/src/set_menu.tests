@@ -8,7 +8,7 @@ import ./family { Speaker, Word }
 import ./helpers { said_by, said_in_turn }
 import ./player {
   absorbed, is_asking, is_wrung, next_word, open_game, passing, pinned, ran_out, scores,
-  soak_anything, splice,
+  soak_anything, splice, sum,
 }
 import ./staging { run_out, saved_diary, start_of }
 
@@ -18,6 +18,24 @@ fn menu_shown(tab: BrowserTab) -> Text? { tab.texts(css(".menu-bar strong")).fir
 
 fn late_on_the_eighth() -> Int {
   time.parse("2027-01-08T23:30:00Z")?.ms() else panic("it's a time")
+}
+
+test "the meal in README.md plays as shown" {
+  tab = open_game("/?menu=42")
+  tab.click("Word by word")
+  expect tab.texts(css("mark")) == ["kettle"]
+  heard = "why does THE SOCK smell like glitter if the ferret EATS we must wobble "
+    + "THE spanners vanished behind the KETTLE"
+  for word in heard.words() {
+    wait(3s)
+    expect passing(tab) == word.lower_ascii()
+    tab.press(if word == word.upper_ascii() { "space" } else { "right" })
+  }
+
+  wait(2s)
+  expect tab.texts(css(".balloon")) == ["The sock eats the kettle."]
+  expect sum(tab) == "( 50 words + 40 topic ) × 3 speakers = 270 points"
+  expect pinned(tab) == ["The sock eats the kettle."] and tab.is_enabled("On to lunch")
 }
 
 test "Today's menu goes by the player's own date, and midnight doesn't change a day in play"
