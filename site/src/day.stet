@@ -284,6 +284,8 @@ pub data Bookmark {
 
 pub fn Day.at(take bookmark: Bookmark) -> Day {
   proved require bookmark.is_a_days()
+  claim result.sayings == bookmark.sayings and result.helping == bookmark.helping
+  claim result.round.progress() == bookmark.progress
 
   Bookmark { menu: number, meal, progress, sayings, helping, seconds_left, seed } = take bookmark
   round = round_for(meal, seed, number, seconds_left, progress)

@@ -85,11 +85,17 @@ fn Diary.progress(self) -> Progress {
   Progress { soaked: @soaked, heard: @heard, begun_in: @begun_in }
 }
 
-type Flaw = wrong_helpings | wrong_talk | wrong_size | stray_bonus | unknown_word
+type Flaw = wrong_helpings | wrong_seed | wrong_progress | wrong_size | stray_bonus | unknown_word
 
-// This is all that's checked of a save, and it's sound if it has none. Unknown words come last, so
-// a diary with that flaw has no other.
+// This is all that's checked of a save, which is sound if it has no flaw. Unknown words come last,
+// so a diary with that flaw has no other.
 fn Diary.first_flaw(self) -> Flaw? {
+  spec has_real_words = are_real(@soaked)
+    and (every words in @wrung { are_real(words) })
+    and (if @retry is some(:outdone(words)) { are_real(words) })
+  claim if result is none { has_real_words }
+  claim if result is some(:unknown_word) { not has_real_words }
+
   has_wrung = @wrung.size == Int(@meal) + 1
   fits_the_meal = match @retry {
     none => @wrung.size == Int(@meal) or (has_wrung and @soaked.is_empty())
@@ -98,8 +104,8 @@ fn Diary.first_flaw(self) -> Flaw? {
   }
 
   if not fits_the_meal { return :wrong_helpings }
-  if @menu is some(number) and number != @seed { return :wrong_talk }
-  if not day.can_reach(@progress(), @meal, @menu) { return :wrong_talk }
+  if @menu is some(number) and number != @seed { return :wrong_seed }
+  if not day.can_reach(@progress(), @meal, @menu) { return :wrong_progress }
 
   var helpings = @counting()
   if @outdone() is some(latest) { helpings.push(latest) }
@@ -153,7 +159,7 @@ fn Diary.unchecked_day(self) -> Day {
   sayings = @counting().map(it => it.judged(@seed))
   prove every i, said in sayings { said.words == @wrung[i] and said.is_unaided == @unaided[i] }
   prove every i in @wrung.size..5 { not @unaided[i] }
-  Day.at(Bookmark {
+  resumed = Day.at(Bookmark {
     menu: @menu,
     meal: @meal,
     progress: @progress(),
@@ -162,6 +168,11 @@ fn Diary.unchecked_day(self) -> Day {
     seconds_left: @seconds_left,
     seed: @seed,
   })
+
+  prove Diary.of(resumed).wrung == @wrung
+  prove Diary.of(resumed).retry == @retry
+  prove every i in 0..5 { Diary.of(resumed).unaided[i] == @unaided[i] }
+  resumed
 }
 
 fn Diary.latest_helping(self) -> Helping {
