@@ -64,7 +64,7 @@ pub fn Diary.of(day: Day) -> Diary {
 }
 
 // A helping that has been wrung, and is yet to be judged again.
-data Wrung { meal: Meal, words: List<Word>, is_unaided: Bool }
+data Wrung { meal: Meal, words: [Word], is_unaided: Bool }
 
 fn Diary.counting(self) -> List<Wrung> {
   proved require @wrung.size <= Meal.all.size
